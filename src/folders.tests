@@ -1,0 +1,35 @@
+import system { FakeDisk }
+import unix { FileControl }
+
+with Fs, Disk, FileInfo, FileControl = FakeDisk.new()
+
+fn names_in(folder: io.Folder) -> List<Text> {
+  var names = List<Text>()
+  _ = each_name(folder, name => names.push(name.utf8_lossy()))
+  names.sorted()
+}
+
+test "every name is passed on once, each time that the folder is read" {
+  names = List.filled_by(3000, i => "{i.zero_pad(4)}.jpg")
+  for name in names { Fs.files["photos/{name}"] = [] }
+  folder = io.Folder.open_to_read("photos")
+  expect names_in(folder) == names
+  expect names_in(folder) == names
+}
+
+test "subfolders are counted and not entered" {
+  Fs.files["photos/a.jpg"] = []
+  Fs.files["photos/old/b.jpg"] = []
+  folder = io.Folder.open_to_read("photos")
+  expect names_in(folder) == ["a.jpg"]
+  expect each_name(folder, _ => {}) == 1
+}
+
+test "a failure partway isn't taken for the end of the folder" {
+  Fs.files["photos/a.jpg"] = []
+  folder = io.Folder.open_to_read("photos")
+  expect each_name(folder, _ => FileInfo.read_names.answer_next(:failed(:denied))) fails io.Error {
+    reason: :denied,
+    ..,
+  }
+}
