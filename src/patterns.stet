@@ -1,0 +1,115 @@
+// A name is a row of numbers with text around them. A pattern, such as `ad{ad}_{n}.jpg`, says what
+// that text is and what each number means.
+import system
+import ./pictures { Picture, Serial }
+
+const digits = ascii_set("0123456789")
+
+// What a number means. `n` is any number that the survey has no use for.
+pub type Role = ad | n
+
+// The text before, between or after numbers, which has no digits.
+pub type Gap = fixed(List<u8>) | any_text
+
+pub data Field { before: Gap, role: Role }
+
+pub data Pattern { fields: List<Field>, ending: Gap }
+  where fields.count(field => field.role is :ad) == 1
+
+// A name that fits a pattern as far as its ad's number. If it isn't whole, it differs after that.
+pub data Fit { picture: Picture, is_whole: Bool, fixed_bytes: Int }
+
+// Where the text that starts at `at` ends.
+pub fn gap_end(name: [u8], at: Int) -> Int { at + name[at..].find_in_or_end(digits) }
+
+// Where the number that starts at `at` ends.
+pub fn number_end(name: [u8], at: Int) -> Int { name.skip(at, digits) }
+
+fn Gap.accepts(self, text: [u8]) -> Bool {
+  match self {
+    :fixed(expected) => text == expected[..]
+    :any_text => true
+  }
+}
+
+pub fn Gap.text(self) -> Text {
+  match self {
+    :fixed(bytes) => system.decode_file_name(bytes)
+    :any_text => "*"
+  }
+}
+
+// Whatever follows the ad's number may differ from the pattern, so that an unusual picture, such as
+// ad12_plan.png, still goes with the rest of its ad.
+pub fn Pattern.fit(self, name: [u8]) -> Fit? {
+  var at = 0, matched = 0, fixed_bytes = 0
+  var serial: Serial? = none
+  for field in @fields {
+    start = gap_end(name, at)
+    end = number_end(name, start)
+    if start == end or not field.before.accepts(name[at..start]) { break }
+    match field.role {
+      :ad => serial = Serial.of(try name[start..end].to_int())
+      :n => {}
+    }
+
+    if field.before is :fixed(text) { fixed_bytes += text.size }
+    matched += 1
+    at = end
+  }
+
+  is_whole =
+    matched == @fields.size and gap_end(name, at) == name.size and @ending.accepts(name[at..])
+  Fit { picture: Picture { serial: try serial }, is_whole, fixed_bytes }
+}
+
+// Returns the position of the pattern that reads the name, and what it says. That's the first which
+// fits all of it, or else the one whose fixed text matches the most.
+pub fn read_name(patterns: [Pattern], name: [u8]) -> (Int, Picture)? {
+  var best: (Int, Picture)? = none
+  var most_fixed = -1
+  for index, pattern in patterns {
+    fit = pattern.fit(name) else continue
+    if fit.is_whole { return (index, fit.picture) }
+    if fit.fixed_bytes > most_fixed {
+      best = (index, fit.picture)
+      most_fixed = fit.fixed_bytes
+    }
+  }
+
+  best
+}
+
+pub fn Pattern.text(self) -> Text {
+  @fields.map(field => "{field.before.text()}\{{field.role.name}}").join("") + @ending.text()
+}
+
+pub table BadPattern | message: Str {
+  unknown_field      | "it has a field that isn't \{ad} or \{n}"
+  digit              | "it has a digit, where it needs \{n}"
+  partial_star       | "a * has to be all of the text before, between or after its fields"
+  touching_fields    | "its fields need text between them"
+  not_one_ad         | "it needs exactly one \{ad}"
+}
+
+fn parse_gap(text: Str) -> Gap {
+  if text == "*" { return :any_text }
+  if text.has('*') { fail BadPattern.partial_star }
+  if text.find_in(digits) is not none { fail BadPattern.digit }
+  :fixed(system.raw_name_bytes(text))
+}
+
+// Reads what `Pattern.text` writes.
+pub fn parse(text: Str) -> Pattern {
+  var fields = List<Field>(), rest = text
+  while rest.cut('{') is (before, some(opened)) {
+    (word, some(after)) = opened.cut('}') else fail BadPattern.unknown_field
+    role = Role.from_name(word) else fail BadPattern.unknown_field
+    if before.is_empty() and not fields.is_empty() { fail BadPattern.touching_fields }
+    fields.push(Field { before: parse_gap(before), role })
+    rest = after
+  }
+
+  if fields.count(field => field.role is :ad) != 1 { fail BadPattern.not_one_ad }
+  Pattern { fields, ending: parse_gap(rest) }
+}

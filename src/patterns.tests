@@ -1,0 +1,49 @@
+fn serial_in(name: [u8], texts: [Str]) -> Int? {
+  (_, picture) = try read_name(texts.map(text => parse(text)), name)
+  picture.serial
+}
+
+test "all of an ad's pictures give its number, however their names end" {
+  name = each("ad123_1.jpg", "ad123_20.jpg", "ad00123_1.jpg", "ad123", "ad123b_800x600.png")
+  expect serial_in(name, [`ad{ad}_{n}.jpg`]) == 123
+}
+
+test "a name that differs before the ad's number doesn't fit" {
+  name = each("", "ad", "ad_1.jpg", "Thumbs.db", "img123_1.jpg", "xad123_1.jpg", "123_1.jpg")
+  expect serial_in(name, [`ad{ad}_{n}.jpg`]) is none
+}
+
+test "a number that's too large doesn't fit" {
+  expect serial_in("9223372036854775807.jpg", [`{ad}.jpg`]) == Int.max_value()
+  expect serial_in("9223372036854775808.jpg", [`{ad}.jpg`]) is none
+}
+
+test "a star stands for any text without digits" {
+  expect serial_in("red-bike-77_1.jpg", [`*{ad}_{n}.jpg`]) == 77
+  expect serial_in([0xff, '7', '_', '1'], [`*{ad}_{n}.jpg`]) == 7
+}
+
+test "a pattern that fits the whole name wins, and then the one that matches the most" {
+  patterns = [`{ad}_{n}.jpg`, `{n}_{ad}_{n}.jpg`]
+  expect serial_in("500_1.jpg", patterns) == 500
+  expect serial_in("7_500_1.jpg", patterns) == 500
+  expect serial_in("7_500_1.png", patterns) == 500
+  expect serial_in("500_1.png", patterns) == 500
+}
+
+test "any name can be tried" (name: List<u8>) {
+  expect (serial_in(name, [`*{ad}*`]) is none) or name.any(byte => byte.is_digit())
+}
+
+test "a pattern reads back as it's written" {
+  text = each(`{ad}`, `ad{ad}_{n}.jpg`, `*{n}-{ad}*`, `é{ad}`)
+  expect parse(text).text() == text
+}
+
+expect parse(`ad{id}`) fails :unknown_field
+expect parse(`ad{ad`) fails :unknown_field
+expect parse(`v2_{ad}`) fails :digit
+expect parse(`a*{ad}`) fails :partial_star
+expect parse(`{ad}{n}`) fails :touching_fields
+expect parse(`{n}.jpg`) fails :not_one_ad
+expect parse(`{ad}_{ad}`) fails :not_one_ad
