@@ -1,0 +1,108 @@
+// Guesses the folder's patterns from a sample of its names.
+import ./patterns { Field, Gap, Pattern }
+import ./positions
+
+// Every name is tried against the patterns, so there can't be one for each odd name.
+const max_exact_patterns = 32
+const fewest_names = 3
+
+// A name that's been cut up. It has a gap before each number, and one at the end.
+data Pieces { name: List<u8>, gaps: List<List<u8>>, numbers: List<List<u8>> }
+
+fn cut_up(name: [u8]) -> Pieces {
+  var pieces = Pieces { name, gaps: [], numbers: [] }, at = 0
+  loop {
+    start = patterns.gap_end(name, at)
+    pieces.gaps.push(name[at..start])
+    if start == name.size { return pieces }
+    at = patterns.number_end(name, start)
+    pieces.numbers.push(name[start..at])
+  }
+}
+
+// The number at this place in each name.
+fn column(group: [Pieces], place: Int) -> List<List<u8>> {
+  group.map(pieces => pieces.numbers[place])
+}
+
+// Whether the numbers stay below 100, as a picture's place in its ad does.
+fn is_counter(numbers: [List<u8>]) -> Bool {
+  small = numbers.count(number => number.to_int() is some(value) and value < 100)
+  positions.is_nearly_all(small, numbers.size)
+}
+
+// Names run from the general to the particular, so the ad is the first number that varies widely.
+// One before it, such as a category, varies far less. One after it may be the picture's own, which
+// varies even more.
+fn find_ad(columns: [List<List<u8>>]) -> Int {
+  everywhere = List.filled_by(columns.size, place => place)
+  large = everywhere.filter(place => not is_counter(columns[place]))
+  places = if large.is_empty() { everywhere } else { large }
+  variety = columns.map(numbers => Set.of(numbers).size)
+  most = places.map(place => variety[place]).max() else panic("a pattern has a number")
+  places.first_where(place => variety[place] >= max(most.isqrt(), most / 32))
+    else panic("the most varied number qualifies")
+}
+
+fn common_gap(group: [Pieces], place: Int) -> Gap {
+  text = positions.consensus(group.map(pieces => pieces.gaps[place])) else return :any_text
+  :fixed(text)
+}
+
+// The names all have the same count of numbers.
+fn pattern_of(group: [Pieces]) -> Pattern {
+  count = group[0].numbers.size
+  ad = find_ad(List.filled_by(count, place => column(group, place)))
+  fields = List.filled_by(count, place => Field {
+    before: common_gap(group, place),
+    role: if place == ad { :ad } else { :n },
+  })
+
+  Pattern { fields, ending: common_gap(group, count) }
+}
+
+// The groups that have at least one in `one_in` of all the names, largest first.
+fn common_groups<K: Key>(
+  groups: Map<K, List<Pieces>>,
+  name_count: Int,
+  one_in: Int,
+) -> List<List<Pieces>> {
+  enough = max(fewest_names, name_count.ceil_div(one_in))
+  groups.values().filter(group => group.size >= enough).sorted_by(group => -group.size)
+}
+
+// A hash has digits here and there, which a loose pattern would take for an ad's number.
+fn has_long_serials(pattern: Pattern, group: [Pieces]) -> Bool {
+  long = group.count(pieces => pattern.fit(pieces.name) is some(fit) and fit.picture.serial >= 100)
+  long * 10 >= group.size * 9
+}
+
+// Names that differ only in their numbers make an exact pattern. Among the rest, those with the
+// same count of numbers make a loose one, which suits names that have the ad's title in them.
+pub fn learn(names: [List<u8>]) -> List<Pattern> {
+  numbered = names.map(name => cut_up(name)).filter(pieces => not pieces.numbers.is_empty())
+  alike = common_groups(numbered.group_by(pieces => pieces.gaps), names.size, one_in: 1000)
+  var learned = alike.first_items(max_exact_patterns).map(group => pattern_of(group))
+
+  unread = numbered.filter(pieces => patterns.read_name(learned, pieces.name) is none)
+  by_count = unread.group_by(pieces => pieces.numbers.size)
+  for group in common_groups(by_count, names.size, one_in: 100) {
+    loose = pattern_of(group)
+    if has_long_serials(loose, group) { learned.push(loose) }
+  }
+
+  learned
+}
+
+// Shows the names that fit all of the pattern, with a # for each digit that varies among them.
+pub fn varying_positions(pattern: Pattern, names: [List<u8>]) -> Text {
+  group =
+    names.filter(name => pattern.fit(name) is some(fit) and fit.is_whole).map(name => cut_up(name))
+  if group.is_empty() { return "" }
+  var mask = ""
+  for place, field in pattern.fields {
+    mask.add("{field.before.text()}{positions.digit_mask(column(group, place))}")
+  }
+
+  mask + pattern.ending.text()
+}

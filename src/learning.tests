@@ -1,0 +1,66 @@
+import xxh
+
+// The names of three pictures for each of 600 ads, which are numbered from 41,000.
+fn pictures(name: fn(Int, Int) -> Text) -> List<Text> {
+  List.filled_by(1800, i => name(41_000 + i / 3, 1 + i % 3))
+}
+
+fn as_bytes(names: [Text]) -> List<List<u8>> { names.map(name => copy name.bytes) }
+
+fn learned(names: [Text]) -> List<Text> { learn(as_bytes(names)).map(pattern => pattern.text()) }
+
+// A different word for each number.
+fn word(number: Int) -> Text {
+  "{number}".bytes.map(digit => "{Char(digit - '0' + 'a')}").join("")
+}
+
+test "the ad's number is told from the other numbers" {
+  expect learned(pictures((ad, n) => "ad{ad}_{n}.jpg")) == [`ad{ad}_{n}.jpg`]
+  expect learned(pictures((ad, n) => "{n}-{ad}.jpg")) == [`{n}-{ad}.jpg`]
+  expect learned(pictures((ad, n) => "c{100 + ad % 9}_{ad}_{n}.jpg")) == [`c{n}_{ad}_{n}.jpg`]
+  expect learned(pictures((ad, n) => "{ad}_{ad * 7 + n}.jpg")) == [`{ad}_{n}.jpg`]
+  expect learned(pictures((ad, n) => "v2_{ad}_{n}_800x600.jpg")) == [`v{n}_{ad}_{n}_{n}x{n}.jpg`]
+}
+
+test "one ad's pictures aren't taken for many ads" {
+  expect learned(List.filled_by(40, n => "ad500_{n}.jpg")) == [`ad{ad}_{n}.jpg`]
+}
+
+test "the commonest pattern comes first, and odd names make none" {
+  thumbs = List.filled_by(20, i => "thumb_{41_000 + i}.png")
+  odd: List<Text> = ["Thumbs.db", "backup1.tar", "backup2.tar"]
+  expect learned(thumbs + odd + pictures((ad, n) => "ad{ad}_{n}.jpg"))
+    == [`ad{ad}_{n}.jpg`, `thumb_{ad}.png`]
+}
+
+test "names with titles in them make a loose pattern" {
+  expect learned(pictures((ad, n) => "{word(ad * 3 + n)}-{ad}_{n}.jpg")) == [`*{ad}_{n}.jpg`]
+}
+
+test "however many titles repeat, every name gives its ad's number" {
+  names = pictures((ad, n) => "{word(ad)}-{ad}_{n}.jpg")
+  found = learn(as_bytes(names))
+  for i, name in names {
+    expect patterns.read_name(found, name) is some((_, picture))
+      and picture.serial == 41_000 + i / 3
+  }
+}
+
+test "hashes and words make no pattern" {
+  expect learned([]).is_empty()
+  expect learned(pictures((ad, n) => "{word(ad * 3 + n)}.jpg")).is_empty()
+  expect learned(
+    pictures((ad, n) => "{xxh.xxh64("{ad}").hex(16)}{xxh.xxh64("{ad} {n}").hex(16)}.jpg")
+  ).is_empty()
+}
+
+test "any names can be learned from" (names: List<List<u8>>) {
+  for pattern in learn(names + names + names) {
+    expect not varying_positions(pattern, names).is_empty()
+  }
+}
+
+test "the positions that vary are shown" {
+  names = as_bytes(pictures((ad, n) => "ad{ad.zero_pad(7)}_{n}.jpg") + ["Thumbs.db"])
+  expect varying_positions(patterns.parse(`ad{ad}_{n}.jpg`), names) == "ad0041###_#.jpg"
+}
