@@ -22,3 +22,38 @@ test "a folder that can't be read exits with 2" with scenarios {
     expect run_command("photos/a.jpg").exit_code == 2
   })
 }
+
+// Three pictures for each of 200 ads.
+fn ad_pictures() -> List<Text> {
+  List.filled_by(600, i => "ad{41_000 + i / 3}_{1 + i % 3}.jpg")
+}
+
+test "the patterns are shown, and the first few names that fit none" with scenarios {
+  odd: List<Text> = ["g", "f", "e", "d", "c", "b\u{1b}[2J", "Thumbs.db"]
+  with_photos(ad_pictures() + ["ad41007_plan.png"] + odd, () => {
+    expect run_command("photos").stdout.starts_with("""
+      Examined 608 names.
+
+      names  pattern         what varies (#)
+        601  ad\{ad}_\{n}.jpg  ad41###_#.jpg
+
+      7 names fit no pattern:
+        Thumbs.db
+        b\u{fffd}[2J
+        c
+        d
+        e
+        and 2 more
+      """)
+  })
+}
+
+test "patterns that are given replace the learned ones" with scenarios {
+  with_photos(ad_pictures() + ["x7.png"], () => {
+    output = run_command(`photos --pattern x{ad}.png`).stdout
+    expect output.contains(`1  x{ad}.png  x7.png`) and output.contains("600 names fit no pattern")
+
+    refused = run_command(`photos --pattern x{n}`)
+    expect refused.exit_code == 2 and refused.stderr.contains(`it needs exactly one {ad}`)
+  })
+}

@@ -1,0 +1,42 @@
+// Counts the names as they stream past. Every count in the report comes from one Census, so they
+// agree with each other however the folder changes.
+import ./patterns { Pattern }
+
+const max_misfit_examples = 5
+
+pub type Census {
+  pub readonly patterns: List<Pattern>,
+  pub readonly examined: Int,
+  pub readonly pattern_counts: List<Int>,
+  pub readonly misfits: Int,  // names that fit no pattern
+  pub readonly misfit_examples: List<List<u8>>,
+}
+  claim @pattern_counts.sum() + @misfits == @examined
+  claim @misfit_examples.size <= max_misfit_examples
+
+pub fn Census.new(take known: List<Pattern>) -> Census {
+  claim result.examined == 0
+
+  pattern_counts = List.filled(known.size, 0)
+  Census { patterns: known, examined: 0, pattern_counts, misfits: 0, misfit_examples: [] }
+}
+
+// Keeps the names that sort first, so that the report doesn't depend on the folder's order.
+fn keep_example(edit examples: List<List<u8>>, name: [u8]) {
+  claim examples.size <= max_misfit_examples
+
+  examples.insert(examples.count(example => example.less(name)), name)
+  examples.truncate(max_misfit_examples)
+}
+
+pub fn Census.add(edit self, name: [u8]) {
+  claim @examined == old @examined + 1
+
+  @examined += 1
+  if patterns.read_name(@patterns, name) is some((index, _)) {
+    @pattern_counts[index] += 1
+  } else {
+    @misfits += 1
+    keep_example(edit @misfit_examples, name)
+  }
+}

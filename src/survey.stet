@@ -1,0 +1,32 @@
+// Reads the folder twice: once for a sample to learn from, and once to count.
+import io
+import ./census { Census }
+import ./folders
+import ./learning
+import ./patterns { Pattern }
+import ./samples { Sample }
+
+// Even half of this has about 16 names of a pattern that one name in 1,000 follows.
+const sample_capacity = 32_768
+
+pub data Survey {
+  census: Census,
+  positions: List<Text>,  // which positions vary, for each of the census's patterns
+  subfolders: Int,
+}
+
+// The patterns are learned if none are given.
+pub fn run(path: Path, given: [Pattern]) -> Survey {
+  // Both readings use one handle, so they see the same folder even if it's renamed.
+  folder = io.Folder.open_to_read(path)
+  var sample = Sample(sample_capacity)
+  _ = folders.each_name(folder, name => sample.add(name))
+
+  names = sample.sorted()
+  known: List<Pattern> = if given.is_empty() { learning.learn(names) } else { given }
+  positions = known.map(pattern => learning.varying_positions(pattern, names))
+
+  var census = Census(known)
+  subfolders = folders.each_name(folder, name => census.add(name))
+  Survey { census, positions, subfolders }
+}
