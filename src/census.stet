@@ -1,6 +1,8 @@
 // Counts the names as they stream past. Every count in the report comes from one Census, so they
 // agree with each other however the folder changes.
 import ./patterns { Pattern }
+import ./schemes { Scheme }
+import ./tallies { Tally }
 
 const max_misfit_examples = 5
 
@@ -10,15 +12,24 @@ pub type Census {
   pub readonly pattern_counts: List<Int>,
   pub readonly misfits: Int,  // names that fit no pattern
   pub readonly misfit_examples: List<List<u8>>,
+  pub readonly tallies: List<Tally>,
 }
+  claim every tally in @tallies { tally.counts.sum() == @examined }
   claim @pattern_counts.sum() + @misfits == @examined
   claim @misfit_examples.size <= max_misfit_examples
 
-pub fn Census.new(take known: List<Pattern>) -> Census {
+pub fn Census.new(take known: List<Pattern>, tried: [Scheme]) -> Census {
   claim result.examined == 0
 
   pattern_counts = List.filled(known.size, 0)
-  Census { patterns: known, examined: 0, pattern_counts, misfits: 0, misfit_examples: [] }
+  Census {
+    patterns: known,
+    examined: 0,
+    pattern_counts,
+    misfits: 0,
+    misfit_examples: [],
+    tallies: tried.map(scheme => Tally(scheme)),
+  }
 }
 
 // Keeps the names that sort first, so that the report doesn't depend on the folder's order.
@@ -33,7 +44,10 @@ pub fn Census.add(edit self, name: [u8]) {
   claim @examined == old @examined + 1
 
   @examined += 1
-  if patterns.read_name(@patterns, name) is some((index, _)) {
+  reading = patterns.read_name(@patterns, name)
+  picture = reading.map(((_, found)) => found)
+  for edit tally in @tallies { tally.add(picture) }
+  if reading is some((index, _)) {
     @pattern_counts[index] += 1
   } else {
     @misfits += 1

@@ -57,3 +57,19 @@ test "patterns that are given replace the learned ones" with scenarios {
     expect refused.exit_code == 2 and refused.stderr.contains(`it needs exactly one {ad}`)
   })
 }
+
+// The words of the table's row for a scheme, after its title.
+fn row(output: Str, title: Str) -> Text {
+  line = output.lines().first_where(line => line.starts_with("{title}  ")) else return "no such row"
+  line[title.size..].words().list().join(" ")
+}
+
+test "the real names expose lopsided schemes" with scenarios {
+  with_photos(List.filled_by(600, i => "ad{41_000 + i / 3 * 10}_{1 + i % 3}.jpg"), () => {
+    output = run_command("photos").stdout
+    expect row(output, "first digit").starts_with("10 9 600")
+    expect row(output, "last 2 digits").starts_with("100 90 60")
+    expect row(output, "remainder by 16").starts_with("16 8 75")
+    expect row(output, "remainder by 31").starts_with("31 0 21")
+  })
+}

@@ -4,6 +4,7 @@ import system
 import unicode
 import ./census { Census }
 import ./survey { Survey }
+import ./tallies
 
 // Anyone who can upload a picture may have chosen its name, so it mustn't reach a terminal as it
 // is.
@@ -20,7 +21,7 @@ fn pattern_table(found: Survey) -> Text {
   var rows: List<List<Text>> = [["names", "pattern", "what varies (#)"]]
   for index, pattern in found.census.patterns {
     count = found.census.pattern_counts[index]
-    rows.push([count.with_commas(), pattern.text(), found.positions[index]])
+    rows.push([count.with_commas(), pattern.text(), found.masks[index]])
   }
 
   unicode.format_table(rows, [:right])
@@ -35,8 +36,24 @@ fn misfit_list(census: Census) -> Text {
   text
 }
 
+fn scheme_table(census: Census) -> Text {
+  var rows: List<List<Text>> = [["scheme", "folders", "empty", "fullest"]]
+  for tally in census.tallies {
+    now = tallies.spread(tally.counts)
+    numbers = [now.folders, now.empty, now.most_files].map(number => number.with_commas())
+    rows.push([tally.scheme.title()] + numbers)
+  }
+
+  unicode.format_table(rows, [:left, :right, :right, :right])
+}
+
 pub fn write(found: Survey) -> Text {
   if found.census.examined == 0 { return heading(found) }
-  sections: List<Text> = [heading(found), pattern_table(found), misfit_list(found.census)]
+  sections: List<Text> = [
+    heading(found),
+    pattern_table(found),
+    misfit_list(found.census),
+    scheme_table(found.census),
+  ]
   sections.join("\n")
 }

@@ -4,14 +4,16 @@ import ./census { Census }
 import ./folders
 import ./learning
 import ./patterns { Pattern }
+import ./positions
 import ./samples { Sample }
+import ./schemes
 
 // Even half of this has about 16 names of a pattern that one name in 1,000 follows.
 const sample_capacity = 32_768
 
 pub data Survey {
   census: Census,
-  positions: List<Text>,  // which positions vary, for each of the census's patterns
+  masks: List<Text>,  // which positions vary, for each of the census's patterns
   subfolders: Int,
 }
 
@@ -24,9 +26,11 @@ pub fn run(path: Path, given: [Pattern]) -> Survey {
 
   names = sample.sorted()
   known: List<Pattern> = if given.is_empty() { learning.learn(names) } else { given }
-  positions = known.map(pattern => learning.varying_positions(pattern, names))
+  masks = known.map(pattern => learning.varying_positions(pattern, names))
+  sampled = names.filter_map(name => patterns.read_name(known, name)?.1)
+  digit_mask = positions.digit_mask(sampled.map(picture => concat(["{picture.serial}"])))
 
-  var census = Census(known)
+  var census = Census(known, schemes.candidates(digit_mask, sample.distinct_count()))
   subfolders = folders.each_name(folder, name => census.add(name))
-  Survey { census, positions, subfolders }
+  Survey { census, masks, subfolders }
 }

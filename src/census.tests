@@ -1,0 +1,30 @@
+// A name of each kind that a folder has.
+type Name = picture(serial: u8, place: u8) | thumb(serial: u8) | odd(List<u8>)
+
+fn Name.bytes(self) -> List<u8> {
+  match self {
+    :picture(serial, place) => concat(["ad{serial}_{place}.jpg"])
+    :thumb(serial) => concat(["thumb{serial}.png"])
+    :odd(text) => concat([".", text])
+  }
+}
+
+fn Name.last_digit(self) -> Int? {
+  match self {
+    :picture(serial, _) | :thumb(serial) => Int(serial) % 10
+    :odd(_) => none
+  }
+}
+
+test "the counts match those from a plain list of the names" (names: List<Name>) {
+  known: List<Pattern> = [patterns.parse(`ad{ad}_{n}.jpg`), patterns.parse(`thumb{ad}.png`)]
+  var census = Census(known, [:suffix(1)])
+  for name in names { census.add(name.bytes()) }
+
+  odd = names.filter(name => name is :odd(_)).map(name => name.bytes()).sorted()
+  by_digit = List.filled_by(10, digit => names.count(name => name.last_digit() == digit))
+  expect census.examined == names.size and census.misfits == odd.size
+  expect census.pattern_counts[1] == names.count(name => name is :thumb(_))
+  expect census.misfit_examples == odd.first_items(5)
+  expect census.tallies[0].counts == [odd.size] + by_digit
+}
