@@ -1,6 +1,7 @@
 // Guesses the folder's patterns from a sample of its names.
 import ./patterns { Field, Gap, Pattern }
 import ./positions
+import ./roles
 
 // Every name is tried against the patterns, so there can't be one for each odd name.
 const max_exact_patterns = 32
@@ -25,25 +26,6 @@ fn column(group: [Pieces], place: Int) -> List<List<u8>> {
   group.map(pieces => pieces.numbers[place])
 }
 
-// Whether the numbers stay below 100, as a picture's place in its ad does.
-fn is_counter(numbers: [List<u8>]) -> Bool {
-  small = numbers.count(number => number.to_int() is some(value) and value < 100)
-  positions.is_nearly_all(small, numbers.size)
-}
-
-// Names run from the general to the particular, so the ad is the first number that varies widely.
-// One before it, such as a category, varies far less. One after it may be the picture's own, which
-// varies even more.
-fn find_ad(columns: [List<List<u8>>]) -> Int {
-  everywhere = List.filled_by(columns.size, place => place)
-  large = everywhere.filter(place => not is_counter(columns[place]))
-  places = if large.is_empty() { everywhere } else { large }
-  variety = columns.map(numbers => Set.of(numbers).size)
-  most = places.map(place => variety[place]).max() else panic("a pattern has a number")
-  places.first_where(place => variety[place] >= max(most.isqrt(), most / 32))
-    else panic("the most varied number qualifies")
-}
-
 fn common_gap(group: [Pieces], place: Int) -> Gap {
   text = positions.consensus(group.map(pieces => pieces.gaps[place])) else return :any_text
   :fixed(text)
@@ -52,12 +34,9 @@ fn common_gap(group: [Pieces], place: Int) -> Gap {
 // The names all have the same count of numbers.
 fn pattern_of(group: [Pieces]) -> Pattern {
   count = group[0].numbers.size
-  ad = find_ad(List.filled_by(count, place => column(group, place)))
-  fields = List.filled_by(count, place => Field {
-    before: common_gap(group, place),
-    role: if place == ad { :ad } else { :n },
-  })
-
+  guessed = roles.guess(List.filled_by(count, place => column(group, place)))
+  fields =
+    List.filled_by(count, place => Field { before: common_gap(group, place), role: guessed[place] })
   Pattern { fields, ending: common_gap(group, count) }
 }
 

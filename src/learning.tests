@@ -1,3 +1,4 @@
+import time
 import xxh
 
 // The names of three pictures for each of 600 ads, which are numbered from 41,000.
@@ -8,6 +9,12 @@ fn pictures(name: fn(Int, Int) -> Text) -> List<Text> {
 fn as_bytes(names: [Text]) -> List<List<u8>> { names.map(name => copy name.bytes) }
 
 fn learned(names: [Text]) -> List<Text> { learn(as_bytes(names)).map(pattern => pattern.text()) }
+
+fn day_of(ad: Int) -> Text { "{time.Date.from_day_number(ad / 2)}" }
+
+fn clock(seconds: Int) -> Text {
+  [seconds / 3600, seconds / 60 % 60, seconds % 60].map(part => part.zero_pad(2)).join("")
+}
 
 // A different word for each number.
 fn word(number: Int) -> Text {
@@ -20,6 +27,25 @@ test "the ad's number is told from the other numbers" {
   expect learned(pictures((ad, n) => "c{100 + ad % 9}_{ad}_{n}.jpg")) == [`c{n}_{ad}_{n}.jpg`]
   expect learned(pictures((ad, n) => "{ad}_{ad * 7 + n}.jpg")) == [`{ad}_{n}.jpg`]
   expect learned(pictures((ad, n) => "v2_{ad}_{n}_800x600.jpg")) == [`v{n}_{ad}_{n}_{n}x{n}.jpg`]
+}
+
+test "dates and times aren't taken for the ad's number" {
+  expect learned(pictures((ad, n) => "{day_of(ad).replace("-", "")}_{ad}_{n}.jpg"))
+    == [`{date}_{ad}_{n}.jpg`]
+  expect learned(pictures((ad, n) => "{day_of(ad)}_{ad}_{n}.jpg"))
+    == [`{year}-{month}-{day}_{ad}_{n}.jpg`]
+  expect learned(pictures((ad, n) => "{day_of(ad).replace("-", "")}_{clock(ad + n)}_{ad}.jpg"))
+    == [`{date}_{n}_{ad}.jpg`]
+  expect learned(pictures((ad, n) => "{day_of(ad).replace("-", "")}{clock(ad + n)}_{ad}.jpg"))
+    == [`{date}_{ad}.jpg`]
+}
+
+test "a time stamp is the ad's number if there's no other" {
+  expect learned(pictures((ad, n) => "20260314{clock(ad)}_{n}.jpg")) == [`{ad}_{n}.jpg`]
+}
+
+test "serial numbers aren't dates because a few look like them" {
+  expect learned(pictures((ad, n) => "{ad + 20_219_000}_{n}.jpg")) == [`{ad}_{n}.jpg`]
 }
 
 test "one ad's pictures aren't taken for many ads" {

@@ -1,12 +1,22 @@
 // A name is a row of numbers with text around them. A pattern, such as `ad{ad}_{n}.jpg`, says what
 // that text is and what each number means.
 import system
+import time
 import ./pictures { Picture, Serial }
 
 const digits = ascii_set("0123456789")
 
 // What a number means. `n` is any number that the survey has no use for.
-pub type Role = ad | n
+pub type Role = ad | n | date | year | month | day
+
+// A date is YYYYMMDD, and may run on into the time of day.
+pub table can_have_width(role: Role, width: Int) -> Bool {
+  :ad or :n      | _             => true
+  :date          | 8 or 12 or 14 => true
+  :year          | 4             => true
+  :month or :day | 1 or 2        => true
+  _              | _             => false
+}
 
 // The text before, between or after numbers, which has no digits.
 pub type Gap = fixed(List<u8>) | any_text
@@ -24,6 +34,15 @@ pub fn gap_end(name: [u8], at: Int) -> Int { at + name[at..].find_in_or_end(digi
 
 // Where the number that starts at `at` ends.
 pub fn number_end(name: [u8], at: Int) -> Int { name.skip(at, digits) }
+
+fn short_value(number: [u8]) -> Int { number.to_int() else panic("a few digits fit in an Int") }
+
+// The year, month and day in a number that's wide enough for a date.
+pub fn date_parts(number: [u8]) -> (Int, Int, Int) {
+  require number.size >= 8
+
+  (short_value(number[..4]), short_value(number[4..6]), short_value(number[6..8]))
+}
 
 fn Gap.accepts(self, text: [u8]) -> Bool {
   match self {
@@ -44,13 +63,20 @@ pub fn Gap.text(self) -> Text {
 pub fn Pattern.fit(self, name: [u8]) -> Fit? {
   var at = 0, matched = 0, fixed_bytes = 0
   var serial: Serial? = none
+  var year = 0, month = 0, day = 0  // These make no date until they're all set.
   for field in @fields {
     start = gap_end(name, at)
     end = number_end(name, start)
     if start == end or not field.before.accepts(name[at..start]) { break }
+    number = name[start..end]
+    if not can_have_width(field.role, number.size) { break }
     match field.role {
-      :ad => serial = Serial.of(try name[start..end].to_int())
+      :ad => serial = Serial.of(try number.to_int())
       :n => {}
+      :date => (year, month, day) = date_parts(number)
+      :year => year = short_value(number)
+      :month => month = short_value(number)
+      :day => day = short_value(number)
     }
 
     if field.before is :fixed(text) { fixed_bytes += text.size }
@@ -60,7 +86,8 @@ pub fn Pattern.fit(self, name: [u8]) -> Fit? {
 
   is_whole =
     matched == @fields.size and gap_end(name, at) == name.size and @ending.accepts(name[at..])
-  Fit { picture: Picture { serial: try serial }, is_whole, fixed_bytes }
+  picture = Picture { serial: try serial, date: time.Date.of(year, month, day) }
+  Fit { picture, is_whole, fixed_bytes }
 }
 
 // Returns the position of the pattern that reads the name, and what it says. That's the first which
@@ -85,11 +112,12 @@ pub fn Pattern.text(self) -> Text {
 }
 
 pub table BadPattern | message: Str {
-  unknown_field      | "it has a field that isn't \{ad} or \{n}"
+  unknown_field      | "it has a field that isn't ad, n, date, year, month or day"
   digit              | "it has a digit, where it needs \{n}"
   partial_star       | "a * has to be all of the text before, between or after its fields"
   touching_fields    | "its fields need text between them"
   not_one_ad         | "it needs exactly one \{ad}"
+  broken_date        | "its date has to be one \{date}, or one each of \{year}, \{month} and \{day}"
 }
 
 fn parse_gap(text: Str) -> Gap {
@@ -111,5 +139,10 @@ pub fn parse(text: Str) -> Pattern {
   }
 
   if fields.count(field => field.role is :ad) != 1 { fail BadPattern.not_one_ad }
+  date_roles = fields.filter(field => field.role is not :ad | :n).map(field => field.role.name)
+  if date_roles.sorted().join(" ") is not "" | "date" | "day month year" {
+    fail BadPattern.broken_date
+  }
+
   Pattern { fields, ending: parse_gap(rest) }
 }

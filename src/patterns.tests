@@ -47,3 +47,21 @@ expect parse(`a*{ad}`) fails :partial_star
 expect parse(`{ad}{n}`) fails :touching_fields
 expect parse(`{n}.jpg`) fails :not_one_ad
 expect parse(`{ad}_{ad}`) fails :not_one_ad
+expect parse(`{ad}_{year}`) fails :broken_date
+expect parse(`{date}_{ad}_{date}`) fails :broken_date
+
+fn picture_in(name: Str, pattern: Str) -> Picture? { parse(pattern).fit(name)?.picture }
+
+test "a date is read in each of its forms" {
+  expected = Picture { serial: 77, date: time.Date.of(2026, 3, 14) }
+  expect picture_in("20260314_77.jpg", `{date}_{ad}.jpg`) == expected
+  expect picture_in("77_20260314153012.jpg", `{ad}_{date}.jpg`) == expected
+  expect picture_in("14.3.2026_77.jpg", `{day}.{month}.{year}_{ad}.jpg`) == expected
+}
+
+test "a picture with a bad date or none still belongs to its ad" {
+  expected = Picture { serial: 77, date: none }
+  expect picture_in("20260230_77.jpg", `{date}_{ad}.jpg`) == expected
+  expect picture_in("77_plan.jpg", `{ad}_{date}.jpg`) == expected
+  expect picture_in("123456_1.jpg", `{date}_{ad}.jpg`) is none
+}

@@ -45,7 +45,7 @@ fn first_digits(serial: Serial, count: Int) -> Serial {
 pub fn Scheme.bucket(self, picture: Picture?) -> Int {
   claim 0 <= result < @bucket_count()
 
-  Picture { serial } = picture else return other
+  Picture { serial, .. } = picture else return other
   1 + match self {
     :prefix(skip, width) => first_digits(serial, skip + width) % combinations(width)
     :suffix(width) => serial % combinations(width)

@@ -1,5 +1,5 @@
 fn destination(scheme: Scheme, serial: Serial) -> Text {
-  scheme.folder(scheme.bucket(Picture { serial }))
+  scheme.folder(scheme.bucket(Picture { serial, date: none }))
 }
 
 expect destination(:prefix(skip: 0, width: 2), 1_234_567) == "12"
