@@ -39,7 +39,7 @@ fn misfit_list(census: Census) -> Text {
 fn scheme_table(census: Census) -> Text {
   var rows: List<List<Text>> = [["scheme", "folders", "empty", "fullest"]]
   for tally in census.tallies {
-    now = tallies.spread(tally.counts)
+    now = tallies.spread(tally.scheme, tally.counts)
     numbers = [now.folders, now.empty, now.most_files].map(number => number.with_commas())
     rows.push([tally.scheme.title()] + numbers)
   }

@@ -1,5 +1,6 @@
 // The ways to divide a folder. A scheme numbers its buckets, and each bucket is one subfolder.
-import ./pictures { Picture, Serial }
+import time
+import ./pictures { Picture, Serial, first_year, last_year }
 
 // The bucket for names that a scheme can't place. Its own buckets are numbered from 1.
 pub const other = 0
@@ -10,11 +11,20 @@ pub type Divisor = Int where 2 <= it <= 100_000
 const max_skip = 13
 pub type Skip = Int where 0 <= it <= max_skip
 
-// These all work on the ad's number, and not on the name, whose end differs for each picture.
+const years = last_year - first_year + 1
+
+pub table Period | count: Int {
+  year           | years
+  month          | years * 12
+  day            | years * 365 + years / 4
+}
+
+// Digits are those of the ad's number, and not of the name, whose end differs for each picture.
 pub type Scheme =
   | prefix(skip: Skip, width: Width)
   | suffix(width: Width)
   | remainder(divisor: Divisor)
+  | date(period: Period)
 
 table combinations(width: Width) -> Divisor {
   1    => 10
@@ -31,6 +41,7 @@ pub fn Scheme.bucket_count(self) -> Int {
   1 + match self {
     :prefix(_, width) | :suffix(width) => combinations(width)
     :remainder(divisor) => divisor
+    :date(period) => period.count
   }
 }
 
@@ -41,15 +52,37 @@ fn first_digits(serial: Serial, count: Int) -> Serial {
   digits
 }
 
+// Counts periods from the start of the first year, which is also where day numbers start.
+fn Period.index(self, date: time.Date) -> Int? {
+  claim if result is some(index) { 0 <= index < @count }
+
+  index: Int = match self {
+    :year => date.year - first_year
+    :month => (date.year - first_year) * 12 + date.month - 1
+    :day => date.day_number()
+  }
+
+  if 0 <= index < @count { index } else { none }
+}
+
+fn Period.folder(self, index: Int) -> Text {
+  match self {
+    :year => "{first_year + index}"
+    :month => "{first_year + index / 12}/{(index % 12 + 1).zero_pad(2)}"
+    :day => "{time.Date.from_day_number(index)}".replace("-", "/")
+  }
+}
+
 // The picture is none for a name that fits no pattern.
 pub fn Scheme.bucket(self, picture: Picture?) -> Int {
   claim 0 <= result < @bucket_count()
 
-  Picture { serial, .. } = picture else return other
+  Picture { serial, date } = picture else return other
   1 + match self {
     :prefix(skip, width) => first_digits(serial, skip + width) % combinations(width)
     :suffix(width) => serial % combinations(width)
     :remainder(divisor) => serial % divisor
+    :date(period) => period.index(date else return other) else return other
   }
 }
 
@@ -58,6 +91,7 @@ pub fn Scheme.folder(self, bucket: Int) -> Text {
   require 0 <= bucket < @bucket_count()
 
   if bucket == other { return "other" }
+  if self is :date(period) { return period.folder(bucket - 1) }
   width = "{@bucket_count() - 2}".size
   label = (bucket - 1).zero_pad(width)
   if width <= 3 { label } else { "{label[..width - 2]}/{label[width - 2..]}" }
@@ -72,6 +106,7 @@ pub fn Scheme.title(self) -> Text {
     :suffix(1) => "last digit"
     :suffix(width) => "last {width} digits"
     :remainder(divisor) => "remainder by {divisor}"
+    :date(period) => "date, by {period.name}"
   }
 }
 
@@ -80,7 +115,7 @@ const divisors: List<Divisor> = [16, 31, 64, 97, 256, 499, 997, 4096, 9973, 32_7
 
 // The schemes worth trying on about this many names. Their ads' numbers have these digits, with a #
 // for each that varies.
-pub fn candidates(digit_mask: Str, name_count: Int) -> List<Scheme> {
+pub fn candidates(digit_mask: Str, name_count: Int, has_dates: Bool) -> List<Scheme> {
   fixed = min(digit_mask.find_or_end('#'), max_skip)
   var tried = List<Scheme>()
 
@@ -93,5 +128,10 @@ pub fn candidates(digit_mask: Str, name_count: Int) -> List<Scheme> {
 
   for width in 1..=5 { tried.push(:suffix(width)) }
   for divisor in divisors { tried.push(:remainder(divisor)) }
-  tried.filter(scheme => scheme.bucket_count() - 1 <= max(name_count, 100))
+  tried.retain(scheme => scheme.bucket_count() - 1 <= max(name_count, 100))
+  if has_dates {
+    for period in Period.all { tried.push(:date(period)) }
+  }
+
+  tried
 }

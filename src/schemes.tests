@@ -12,6 +12,21 @@ expect destination(:suffix(4), 1_234_567) == "45/67"
 expect destination(:remainder(256), 1_234_567) == "135"
 expect destination(:remainder(16), 32) == "00"
 
+fn destination_on(period: Period, date: Str) -> Text {
+  scheme = Scheme.date(period)
+  scheme.folder(scheme.bucket(Picture { serial: 1, date: time.Date.parse(date) }))
+}
+
+expect destination_on(:year, "2026-03-14") == "2026"
+expect destination_on(:month, "2026-12-31") == "2026/12"
+expect destination_on(:day, "2024-02-29") == "2024/02/29"
+expect destination_on(:day, "1970-01-01") == "1970/01/01"
+expect destination_on(:day, "2069-12-31") == "2069/12/31"
+
+test "a picture with no date in the years covered goes to other" {
+  expect destination_on(each(Period.all), each("", "1969-12-31", "2070-01-01")) == "other"
+}
+
 test "prefixes and suffixes are the digits that their titles say" (
   serial: Serial,
   skip: Skip,
@@ -28,14 +43,14 @@ test "a name that fits no pattern goes to other" (scheme: Scheme) {
 }
 
 test "no two buckets share a folder" {
-  for scheme in candidates("1######", 1_000_000) {
+  for scheme in candidates("1######", 1_000_000, has_dates: true) {
     folders = List.filled_by(scheme.bucket_count(), bucket => scheme.folder(bucket))
     expect Set.of(folders).size == folders.size
   }
 }
 
 test "prefixes start where the digits vary, and no scheme has far more folders than names" {
-  expect candidates("41###", 100).map(scheme => scheme.title()) == [
+  expect candidates("41###", 100, has_dates: false).map(scheme => scheme.title()) == [
     "first digit", "first 2 digits", "digit 3", "digits 3 to 4", "last digit", "last 2 digits",
     "remainder by 16", "remainder by 31", "remainder by 64", "remainder by 97",
   ]

@@ -30,7 +30,9 @@ pub fn run(path: Path, given: [Pattern]) -> Survey {
   sampled = names.filter_map(name => patterns.read_name(known, name)?.1)
   digit_mask = positions.digit_mask(sampled.map(picture => concat(["{picture.serial}"])))
 
-  var census = Census(known, schemes.candidates(digit_mask, sample.distinct_count()))
+  has_dates = sampled.any(picture => picture.date is not none)
+
+  var census = Census(known, schemes.candidates(digit_mask, sample.distinct_count(), has_dates))
   subfolders = folders.each_name(folder, name => census.add(name))
   Survey { census, masks, subfolders }
 }
