@@ -1,6 +1,7 @@
 // Counts the names as they stream past. Every count in the report comes from one Census, so they
 // agree with each other however the folder changes.
 import ./patterns { Pattern }
+import ./pictures { Picture }
 import ./schemes { Scheme }
 import ./tallies { Tally }
 
@@ -40,7 +41,8 @@ fn keep_example(edit examples: List<List<u8>>, name: [u8]) {
   examples.truncate(max_misfit_examples)
 }
 
-pub fn Census.add(edit self, name: [u8]) {
+// Returns what the name says, if it fits a pattern.
+pub fn Census.add(edit self, name: [u8]) -> ignorable Picture? {
   claim @examined == old @examined + 1
 
   @examined += 1
@@ -53,4 +55,6 @@ pub fn Census.add(edit self, name: [u8]) {
     @misfits += 1
     keep_example(edit @misfit_examples, name)
   }
+
+  picture
 }

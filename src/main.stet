@@ -1,5 +1,6 @@
 import cli
 import io
+import ./arrivals
 import ./patterns
 import ./report
 import ./survey
@@ -7,6 +8,8 @@ import ./survey
 // Compares ways of dividing an overcrowded folder into subfolders. It changes nothing.
 data Options {
   folder: cli.File,
+  // how many new pictures to plan for (default: as many as there are now)
+  arrivals: arrivals.Count?,
   pattern: List<Text>,  // read names by this pattern, such as ad{ad}_{n}.jpg, and learn none
 }
 
@@ -18,7 +21,7 @@ fn main() -> u8 {
     return cli.report(cli.invalid("foldersplit", "--pattern is wrong: {e.message}"))
   }
 
-  found = survey.run(options.folder.path(), given) catch e {
+  found = survey.run(options.folder.path(), given, options.arrivals) catch e {
     return io.report(2, "foldersplit: {e}")
   }
 

@@ -73,3 +73,12 @@ test "the real names expose lopsided schemes" with scenarios {
     expect row(output, "remainder by 31").starts_with("31 0 21")
   })
 }
+
+test "the projection goes on from the newest ad, and not from a stray" with scenarios {
+  with_photos(ad_pictures() + ["ad99999999_1.jpg"], () => {
+    expect run_command("photos --arrivals 6010").stdout.contains("""
+      Later means after 6,010 more pictures, for about 2,010 ads.
+      Their numbers rise by 1 from 41199.
+      """)
+  })
+}

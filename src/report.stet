@@ -2,6 +2,7 @@
 import printf
 import system
 import unicode
+import ./arrivals { Arrivals }
 import ./census { Census }
 import ./survey { Survey }
 import ./tallies
@@ -36,6 +37,18 @@ fn misfit_list(census: Census) -> Text {
   text
 }
 
+fn projection(coming: Arrivals) -> Text {
+  var text = "Later means after {coming.pictures.with_noun("more picture")}, "
+  text.add("for about {coming.ads.with_noun("ad")}.\n")
+  text.add("Their numbers rise by {coming.step} from {coming.newest}.\n")
+  if coming.pace is some(pace) {
+    text.add("They come at {pace.pictures.with_noun("picture")} in {pace.days.with_noun("day")}, ")
+    text.add("from {pace.last_date} on.\n")
+  }
+
+  text
+}
+
 fn scheme_table(census: Census) -> Text {
   var rows: List<List<Text>> = [["scheme", "folders", "empty", "fullest"]]
   for tally in census.tallies {
@@ -49,11 +62,10 @@ fn scheme_table(census: Census) -> Text {
 
 pub fn write(found: Survey) -> Text {
   if found.census.examined == 0 { return heading(found) }
-  sections: List<Text> = [
-    heading(found),
-    pattern_table(found),
-    misfit_list(found.census),
-    scheme_table(found.census),
-  ]
+  var sections: List<Text> = [heading(found), pattern_table(found), misfit_list(found.census)]
+  if found.coming is some(coming) {
+    sections.extend([projection(coming), scheme_table(found.census)])
+  }
+
   sections.join("\n")
 }

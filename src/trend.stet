@@ -1,0 +1,75 @@
+// Watches the pictures go by for what a projection starts from: the newest ad, how many pictures an
+// ad has, and how many come in a day.
+import time
+import ./arrivals { Arrivals, Count, Pace }
+import ./numbering { Numbering }
+import ./pictures { Picture }
+import ./samples { Sample }
+import ./schemes { Scheme }
+
+// This counts ads to within about 1%.
+const ad_sample_capacity = 32_768
+
+// Whole weeks, so that weekends weigh as they should.
+const recent_days = 28
+
+const by_day = Scheme.date(:day)
+
+pub type Trend {
+  numbering: Numbering,
+  picture_count: Int,
+  ads: Sample,
+  newest: Picture?,
+  per_day: List<Int>,
+}
+  claim @per_day.size == by_day.bucket_count()
+  claim @ads.capacity == ad_sample_capacity
+
+pub fn Trend.new(site: Numbering) -> Trend {
+  Trend {
+    numbering: site,
+    picture_count: 0,
+    ads: Sample(ad_sample_capacity),
+    newest: none,
+    per_day: List.filled(by_day.bucket_count(), 0),
+  }
+}
+
+// A picture that was added to the newest ad later is newer still.
+fn is_newer(picture: Picture, than: Picture) -> Bool {
+  (picture.serial, by_day.bucket(picture)) > (than.serial, by_day.bucket(than))
+}
+
+pub fn Trend.add(edit self, picture: Picture) {
+  @picture_count += 1
+  @ads.add(u64(picture.serial).le_bytes())
+  @per_day[by_day.bucket(picture)] += 1
+  if @newest is some(newest) and not is_newer(picture, newest) { return }
+  if @numbering.includes(picture.serial) { @newest = picture }
+}
+
+// Only recent days count, since many older ads have been deleted.
+fn Trend.pace(self, newest: Picture) -> Pace? {
+  last = by_day.bucket(newest)
+  if last == schemes.other { return none }
+  so_far = @per_day[1..last + 1]
+  first = so_far.find_where(count => count > 0) else panic("the newest picture was counted")
+  recent = so_far[first..].last_items(recent_days)
+  Pace { last_date: try newest.date, pictures: recent.sum(), days: recent.size }
+}
+
+// Projects that many more pictures, or as many as there are now. It's none if there's no ad to go
+// on from.
+pub fn Trend.project(self, wanted: Count?) -> Arrivals? {
+  newest = try @newest
+  coming = wanted else @picture_count
+  ads_now = min(@ads.distinct_count(), @picture_count)  // An estimate can come out too high.
+  ads = coming.mul_div(ads_now, @picture_count, :ceiling) else panic("a share is at most the whole")
+  Arrivals {
+    pictures: coming,
+    ads,
+    newest: newest.serial,
+    step: @numbering.step,
+    pace: @pace(newest),
+  }
+}

@@ -1,0 +1,37 @@
+fn trend_of(seen: [Picture]) -> Trend {
+  var trend = Trend(Numbering { step: 10, anchor: 0, top: 5000, reach: 1000 })
+  for picture in seen { trend.add(picture) }
+  trend
+}
+
+fn undated(serials: [Int]) -> List<Picture> {
+  serials.map(serial => Picture { serial, date: none })
+}
+
+fn on_day(serial: Int, day: Int) -> Picture {
+  Picture { serial, date: time.Date.from_day_number(day) }
+}
+
+test "by default the folder doubles, and each ad has as many pictures as now" {
+  trend = trend_of(undated([20, 10, 20, 10, 20, 20]))
+  expect trend.project(none) == Arrivals { pictures: 6, ads: 2, newest: 20, step: 10, pace: none }
+  expect trend.project(300)?.ads == 100
+  expect trend.project(1)?.ads == 1
+}
+
+test "a stray isn't the newest" {
+  expect trend_of(undated([10, 999_990, 5010, 5013])).project(none)?.newest == 5010
+  expect trend_of(undated([999_990])).project(none) is none
+  expect trend_of([]).project(none) is none
+}
+
+test "the pace is that of the last four weeks, whatever a stray's date is" {
+  recent = List.filled_by(80, i => on_day(100 + 10 * i, 20_000 + i / 2))
+  pace = trend_of([on_day(10, 15_000), on_day(20, 30_000)] + recent).project(none)?.pace
+  expect pace == Pace { last_date: time.Date.from_day_number(20_039), pictures: 56, days: 28 }
+}
+
+test "a young folder's pace counts only the days that it has had" {
+  pace = trend_of([on_day(10, 20_000), on_day(20, 20_001), on_day(20, 20_002)]).project(none)?.pace
+  expect pace == Pace { last_date: time.Date.from_day_number(20_002), pictures: 3, days: 3 }
+}
