@@ -48,17 +48,18 @@ pub fn Tally.add(edit self, picture: Picture?) {
   }
 }
 
+pub spec fn is_each_ad_together(tally: Tally) -> Bool {
+  every first in tally.added {
+    every second in tally.added {
+      if first.serial == second.serial { tally.scheme.bucket(first) == tally.scheme.bucket(second) }
+    }
+  }
+}
+
 // Remembering every ad's date would take memory for each ad. But if each bucket's numbers are all
 // above the earlier buckets', no ad can be in two. So false only means that one may be.
 pub fn Tally.keeps_ads_together(self) -> Bool {
-  claim if result {
-    every first in @added {
-      every second in @added {
-        if first.serial == second.serial { @scheme.bucket(first) == @scheme.bucket(second) }
-      }
-    }
-  }
-
+  claim if result { is_each_ad_together(self) }
   claim if @scheme is not :date(_) { result }
 
   @scheme is not :date(_) or are_rising(@spans)

@@ -1,0 +1,106 @@
+// Judges each scheme by today's names and tomorrow's, and picks one.
+import ./arrivals { Arrivals }
+import ./tallies { Spread, Tally }
+
+// One scheme's buckets: what they'd hold now, and what they'd get later.
+pub type Outcome { pub readonly tally: Tally, pub readonly arriving: List<Int> }
+  claim @arriving.size == @tally.counts.size
+
+pub fn Outcome.new(take tally: Tally, coming: Arrivals) -> Outcome {
+  claim if succeeds {
+    identical(result.tally, old tally) and result.arriving.sum() == coming.pictures
+  }
+
+  arriving = coming.in_buckets(tally.scheme)
+  Outcome { tally, arriving }
+}
+
+fn Outcome.later_counts(self) -> List<Int> {
+  List.filled_by(@arriving.size, bucket => @tally.counts[bucket] + @arriving[bucket])
+}
+
+pub fn Outcome.now(self) -> Spread { tallies.spread(@tally.scheme, @tally.counts) }
+
+pub fn Outcome.later(self) -> Spread { tallies.spread(@tally.scheme, @later_counts()) }
+
+// The most new pictures that any one bucket gets.
+pub fn Outcome.most_arriving(self) -> Int { tallies.spread(@tally.scheme, @arriving).most_files }
+
+fn Outcome.is_funnel(self) -> Bool { @arriving.count(count => count > 0) == 1 }
+
+// The fullest of the scheme's own folders has over half as much again as its share.
+fn Outcome.is_lopsided(self) -> Bool {
+  later = @later_counts()
+  most = later[1..].max() else panic("a scheme has buckets of its own")
+  i128(most) * @later().folders * 2 > i128(later[1..].sum()) * 3
+}
+
+pub table Verdict | is_acceptable: Bool | words: Str {
+  fits            | true                | "fits"
+  lopsided        | true                | "fits, but lopsided"
+  may_split_ads   | false               | "may split an ad"
+  overfull_later  | false               | "overfull later"
+  overfull_now    | false               | "overfull now"
+  funnel          | false               | "all new in one overfull folder"
+}
+
+pub spec fn stays_within(outcome: Outcome, limit: Int) -> Bool {
+  every bucket in 0..outcome.arriving.size {
+    outcome.tally.counts[bucket] + outcome.arriving[bucket] <= limit
+  }
+}
+
+// `limit` is the most files that one folder should hold.
+pub fn Outcome.verdict(self, limit: Int) -> Verdict {
+  claim result.is_acceptable == (stays_within(self, limit) and @tally.keeps_ads_together())
+
+  later = @later_counts()
+  if later.any(count => count > limit) {
+    if @is_funnel() and later[tallies.spread(@tally.scheme, @arriving).fullest_bucket] > limit {
+      return :funnel
+    }
+
+    return if @now().most_files > limit { :overfull_now } else { :overfull_later }
+  }
+
+  if not @tally.keeps_ads_together() { return :may_split_ads }
+  if @is_lopsided() { :lopsided } else { :fits }
+}
+
+// Lower is better: an even scheme that spreads new pictures about, and then the fewest folders. A
+// prefix loses a tie, since it fills differently once the numbers gain a digit.
+fn Outcome.rank(self) -> (Bool, Bool, Int, Bool, Int) {
+  later = @later()
+  (@is_lopsided(), @is_funnel(), later.folders, @tally.scheme is :prefix(_, _), later.most_files)
+}
+
+// Returns the position of the best acceptable scheme.
+pub fn recommend(outcomes: [Outcome], limit: Int) -> Int? {
+  claim (result is none) == every outcome in outcomes {
+    not (stays_within(outcome, limit) and outcome.tally.keeps_ads_together())
+  }
+
+  claim if result is some(best) {
+    0 <= best < outcomes.size and stays_within(outcomes[best], limit)
+  }
+
+  // It never sends all new arrivals into one overfull bucket.
+  claim if result is some(best) {
+    every bucket, count in outcomes[best].arriving {
+      not (count == outcomes[best].arriving.sum()
+        and outcomes[best].tally.counts[bucket] + count > limit)
+    }
+  }
+
+  // It never separates two pictures of one ad.
+  claim if result is some(best) { tallies.is_each_ad_together(outcomes[best].tally) }
+
+  var chosen: Int? = none
+  for at, outcome in outcomes {
+    if not outcome.verdict(limit).is_acceptable { continue }
+    if chosen is some(rival) and outcomes[rival].rank() <= outcome.rank() { continue }
+    chosen = at
+  }
+
+  chosen
+}
