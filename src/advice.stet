@@ -104,3 +104,21 @@ pub fn recommend(outcomes: [Outcome], limit: Int) -> Int? {
 
   chosen
 }
+
+pub type Advice {
+  pub readonly coming: Arrivals,
+  pub readonly limit: Int,
+  pub readonly outcomes: List<Outcome>,
+  pub readonly best: Int?,
+}
+  claim @best == recommend(@outcomes, @limit)
+
+pub fn Advice.new(counted: [Tally], coming: Arrivals, limit: Int) -> Advice {
+  claim if succeeds {
+    result.limit == limit and result.outcomes.size == counted.size
+  }
+
+  outcomes = counted.map(tally => Outcome(tally, coming))
+  best = recommend(outcomes, limit)
+  Advice { coming, limit, outcomes, best }
+}

@@ -8,7 +8,8 @@ import ./survey
 // Compares ways of dividing an overcrowded folder into subfolders. It changes nothing.
 data Options {
   folder: cli.File,
-  // how many new pictures to plan for (default: as many as there are now)
+  limit: arrivals.Count = 10_000,  // the most files that one folder should hold
+  // plan for N new pictures, and not as many as there are now
   arrivals: arrivals.Count?,
   pattern: List<Text>,  // read names by this pattern, such as ad{ad}_{n}.jpg, and learn none
 }
@@ -16,18 +17,25 @@ data Options {
 Options is cli.Cli { folder as "FOLDER", pattern as "--pattern PATTERN" }
 
 fn main() -> u8 {
+  claim never uses files except [files.read]
+
   options = cli.read<Options>("foldersplit") catch e { return cli.report(e) }
   given = options.pattern.map(text => patterns.parse(text)) catch e {
     return cli.report(cli.invalid("foldersplit", "--pattern is wrong: {e.message}"))
   }
 
-  found = survey.run(options.folder.path(), given, options.arrivals) catch e {
-    return io.report(2, "foldersplit: {e}")
+  request = survey.Request { given, limit: options.limit, arrival_count: options.arrivals }
+  found = survey.run(options.folder.path(), request) catch e {
+    return match e {
+      io.Error(reason) => io.report(2, "foldersplit: {reason}")
+      arrivals.NumbersRunOut(_) =>
+        io.report(2, "foldersplit: the ads' numbers are too large to project")
+    }
   }
 
   io.write_stdout(report.write(found)) catch e {
     return io.report(3, "foldersplit: output was lost: {e}")
   }
 
-  0
+  if found.advice is some(advice) and advice.best is not none { 0 } else { 1 }
 }

@@ -2,10 +2,13 @@
 import printf
 import system
 import unicode
+import ./advice { Advice, Outcome }
 import ./arrivals { Arrivals }
 import ./census { Census }
+import ./patterns
+import ./schemes { Scheme }
 import ./survey { Survey }
-import ./tallies
+import ./tallies { Spread }
 
 // Anyone who can upload a picture may have chosen its name, so it mustn't reach a terminal as it
 // is.
@@ -43,29 +46,75 @@ fn projection(coming: Arrivals) -> Text {
   text.add("Their numbers rise by {coming.step} from {coming.newest}.\n")
   if coming.pace is some(pace) {
     text.add("They come at {pace.pictures.with_noun("picture")} in {pace.days.with_noun("day")}, ")
-    text.add("from {pace.last_date} on.\n")
+    text.add("after {pace.last_date}.\n")
   }
 
   text
 }
 
-fn scheme_table(census: Census) -> Text {
-  var rows: List<List<Text>> = [["scheme", "folders", "empty", "fullest"]]
-  for tally in census.tallies {
-    now = tallies.spread(tally.scheme, tally.counts)
-    numbers = [now.folders, now.empty, now.most_files].map(number => number.with_commas())
-    rows.push([tally.scheme.title()] + numbers)
+fn scheme_table(advice: Advice) -> Text {
+  var rows: List<List<Text>> = [
+    ["", "", "empty", "fullest", "empty", "fullest", "most new"],
+    ["scheme", "folders", "now", "now", "later", "later", "in one", "verdict"],
+  ]
+  for outcome in advice.outcomes {
+    now = outcome.now()
+    later = outcome.later()
+    numbers = [
+      now.folders,
+      now.empty,
+      now.most_files,
+      later.empty,
+      later.most_files,
+      outcome.most_arriving(),
+    ]
+    cells = numbers.map(number => number.with_commas())
+    rows.push([outcome.tally.scheme.title()] + cells + ["{outcome.verdict(advice.limit).words}"])
   }
 
-  unicode.format_table(rows, [:left, :right, :right, :right])
+  "Schemes use the ad's number or date. A folder is overfull above {advice.limit.with_noun("file")}.\n"
+    + unicode.format_table(rows, [:left, :right, :right, :right, :right, :right, :right])
+}
+
+fn fill(scheme: Scheme, spread: Spread) -> Text {
+  "{spread.folders.with_noun("folder")}, {spread.empty.with_commas()} empty. "
+    + "The fullest is {scheme.folder(spread.fullest_bucket)}/, with {spread.most_files.with_noun("file")}."
+}
+
+fn recommendation(found: Survey, outcome: Outcome) -> Text {
+  scheme = outcome.tally.scheme
+  var text = "Recommended: {scheme.title()}\n"
+  text.add("  Now: {fill(scheme, outcome.now())}\n")
+  text.add("  Later: {fill(scheme, outcome.later())}\n")
+  if found.example is some(name) {
+    bucket = scheme.bucket(patterns.read_name(found.census.patterns, name)?.1)
+    text.add("  For example, {printable(name)} goes in {scheme.folder(bucket)}/.\n")
+  }
+
+  if found.census.misfits > 0 { text.add("  Names that fit no pattern go in other/.\n") }
+  text
+}
+
+fn conclusion(found: Survey) -> Text {
+  advice = found.advice
+    else return "No scheme is recommended, since no ad's number was found. Try --pattern.\n"
+
+  if advice.best is some(best) { return recommendation(found, advice.outcomes[best]) }
+  if found.census.misfits > advice.limit {
+    return "No scheme is recommended, since the names that fit no pattern would overfill other/.\n"
+      + "Clear them out, describe them with --pattern, or raise --limit.\n"
+  }
+
+  "No scheme is recommended, since each overfills a folder or may split an ad. Try a higher --limit.\n"
 }
 
 pub fn write(found: Survey) -> Text {
-  if found.census.examined == 0 { return heading(found) }
+  if found.census.examined == 0 { return "{heading(found)}There's nothing to divide.\n" }
   var sections: List<Text> = [heading(found), pattern_table(found), misfit_list(found.census)]
-  if found.coming is some(coming) {
-    sections.extend([projection(coming), scheme_table(found.census)])
+  if found.advice is some(advice) {
+    sections.extend([projection(advice.coming), scheme_table(advice)])
   }
 
+  sections.push(conclusion(found))
   sections.join("\n")
 }

@@ -19,9 +19,16 @@ expect_text() {
 }
 
 mkdir photos photos/old
-touch photos/ad1001_1.jpg photos/ad1001_2.jpg photos/ad1002_1.jpg
+touch photos/ad1001_1.jpg photos/ad1001_2.jpg photos/ad1002_1.jpg "photos/$(printf 'odd\377')"
+ls -lR --full-time photos > before
 expect_exit 0 "$PROGRAM" photos
-expect_text out 'Examined 3 names, and skipped 1 subfolder.'
+expect_text out 'Examined 4 names, and skipped 1 subfolder.'
+expect_text out '1 name fits no pattern'
+expect_text out 'Recommended: '
+ls -lR --full-time photos | diff before -
+
+expect_exit 1 "$PROGRAM" photos --limit 1
+expect_text out 'No scheme is recommended'
 
 expect_exit 2 "$PROGRAM" missing
 expect_text err 'no such file or folder'
