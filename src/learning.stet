@@ -40,13 +40,9 @@ fn pattern_of(group: [Pieces]) -> Pattern {
   Pattern { fields, ending: common_gap(group, count) }
 }
 
-// The groups that have at least one in `one_in` of all the names, largest first.
-fn common_groups<K: Key>(
-  groups: Map<K, List<Pieces>>,
-  name_count: Int,
-  one_in: Int,
-) -> List<List<Pieces>> {
-  enough = max(fewest_names, name_count.ceil_div(one_in))
+// The groups that have at least one in 1,000 of all the names, largest first.
+fn common_groups<K: Key>(groups: Map<K, List<Pieces>>, name_count: Int) -> List<List<Pieces>> {
+  enough = max(fewest_names, name_count.ceil_div(1000))
   groups.values().filter(group => group.size >= enough).sorted_by(group => -group.size)
 }
 
@@ -56,16 +52,12 @@ fn has_long_serials(pattern: Pattern, group: [Pieces]) -> Bool {
   long * 10 >= group.size * 9
 }
 
-// Names that differ only in their numbers make an exact pattern. Among the rest, those with the
-// same count of numbers make a loose one, which suits names that have the ad's title in them.
-pub fn learn(names: [List<u8>]) -> List<Pattern> {
-  numbered = names.map(name => cut_up(name)).filter(pieces => not pieces.numbers.is_empty())
-  alike = common_groups(numbered.group_by(pieces => pieces.gaps), names.size, one_in: 1000)
-  var learned = alike.first_items(max_exact_patterns).map(group => pattern_of(group))
-
-  unread = numbered.filter(pieces => patterns.read_name(learned, pieces.name) is none)
-  by_count = unread.group_by(pieces => pieces.numbers.size)
-  for group in common_groups(by_count, names.size, one_in: 100) {
+// Names with the same count of numbers make a loose pattern, which suits those that have the ad's
+// title in them. Assorted junk would make one too, so at least one has to be common.
+fn loose_patterns(rest: [Pieces], name_count: Int) -> List<Pattern> {
+  var learned = List<Pattern>()
+  for group in common_groups(rest.group_by(pieces => pieces.numbers.size), name_count) {
+    if learned.is_empty() and group.size * 100 < name_count { break }
     loose = pattern_of(group)
     if has_long_serials(loose, group) { learned.push(loose) }
   }
@@ -73,10 +65,34 @@ pub fn learn(names: [List<u8>]) -> List<Pattern> {
   learned
 }
 
+fn reads_alike(first: Pattern, second: Pattern, name: [u8]) -> Bool {
+  first.fits_whole(name)
+    and second.fits_whole(name)
+    and first.fields.map(field => field.role) == second.fields.map(field => field.role)
+}
+
+// Names that differ only in their numbers make an exact pattern, and the rest may make loose ones.
+pub fn learn(names: [List<u8>]) -> List<Pattern> {
+  numbered = names.map(name => cut_up(name)).filter(pieces => not pieces.numbers.is_empty())
+  alike = common_groups(numbered.group_by(pieces => pieces.gaps), names.size)
+  exact = alike.first_items(max_exact_patterns).map(group => pattern_of(group))
+  rest = numbered.filter(pieces => not exact.any(pattern => pattern.fits_whole(pieces.name)))
+  loose = loose_patterns(rest, names.size)
+
+  // A popular title doesn't need a pattern of its own.
+  var learned = List<Pattern>()
+  for index, pattern in exact {
+    is_minor = alike[index].size * 10 < names.size
+    is_covered = loose.any(wider => reads_alike(wider, pattern, alike[index][0].name))
+    if not (is_minor and is_covered) { learned.push(pattern) }
+  }
+
+  learned + loose
+}
+
 // Shows the names that fit all of the pattern, with a # for each digit that varies among them.
 pub fn varying_positions(pattern: Pattern, names: [List<u8>]) -> Text {
-  group =
-    names.filter(name => pattern.fit(name) is some(fit) and fit.is_whole).map(name => cut_up(name))
+  group = names.filter(name => pattern.fits_whole(name)).map(name => cut_up(name))
   if group.is_empty() { return "" }
   var mask = ""
   for place, field in pattern.fields {

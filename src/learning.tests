@@ -72,6 +72,16 @@ test "however many titles repeat, every name gives its ad's number" {
   }
 }
 
+test "a number in a title isn't taken for the ad's, even after a popular title" {
+  names = pictures((ad, n) => match ad % 20 {
+    0 => "sofa-{ad}_{n}.jpg"
+    1 => "sofa-{ad % 3}-{word(ad)}-{ad}_{n}.jpg"
+    else => "{word(ad)}-{ad}_{n}.jpg"
+  })
+
+  expect learned(names) == [`*{ad}_{n}.jpg`, `sofa-{n}*{ad}_{n}.jpg`]
+}
+
 test "hashes and words make no pattern" {
   expect learned([]).is_empty()
   expect learned(pictures((ad, n) => "{word(ad * 3 + n)}.jpg")).is_empty()

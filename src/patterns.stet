@@ -90,6 +90,8 @@ pub fn Pattern.fit(self, name: [u8]) -> Fit? {
   Fit { picture, is_whole, fixed_bytes }
 }
 
+pub fn Pattern.fits_whole(self, name: [u8]) -> Bool { @fit(name) is some(fit) and fit.is_whole }
+
 // Returns the position of the pattern that reads the name, and what it says. That's the first which
 // fits all of it, or else the one whose fixed text matches the most.
 pub fn read_name(patterns: [Pattern], name: [u8]) -> (Int, Picture)? {
