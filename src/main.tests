@@ -145,3 +145,12 @@ test "numbers that are out of range exit with 2" with scenarios {
     }
   })
 }
+
+test "numbers that start again each day get a warning, and rising ones don't" with scenarios {
+  with_photos(List.filled_by(600, i => "202603{10 + i / 150}_{100 + i % 150}.jpg"), () => {
+    expect run_command("photos").stdout.contains("Warning: the ads' numbers don't rise")
+
+    for i in 0..600 { write_file("rising/202603{10 + i / 150}_{100 + i}.jpg", "") }
+    expect not run_command("rising").stdout.contains("Warning")
+  })
+}

@@ -1,5 +1,5 @@
 // Learns how the site numbers its ads, so that a stray number isn't taken for the newest.
-import ./pictures { Serial }
+import ./pictures { Picture, Serial }
 
 type Step = Int where it >= 1
 
@@ -38,4 +38,17 @@ pub fn learn(serials: [Serial]) -> Numbering? {
   steps = runs.map(run => (common_step(run), run[0])).sorted()
   (step, anchor) = steps.get(steps.size / 2) else (1, sorted[top])
   Numbering { step, anchor, top: sorted[top], reach }
+}
+
+// Whether the dates show that the numbers don't rise, as when they start again each day. If they
+// did rise, the latest quarter of the pictures would have higher numbers than the earliest.
+pub fn is_out_of_date_order(sampled: [Picture]) -> Bool {
+  dated = sampled
+    .filter_map(picture => picture.date.map(date => (date.day_number(), picture.serial)))
+    .sorted()
+  quarter = dated.size / 4
+  if quarter == 0 or dated[quarter - 1].0 == dated[dated.size - quarter].0 { return false }
+  early = dated.first_items(quarter).map(((_, serial)) => serial).sorted()
+  late = dated.last_items(quarter).map(((_, serial)) => serial).sorted()
+  late[quarter / 2] < early[quarter * 3 / 4]
 }

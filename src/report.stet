@@ -116,5 +116,11 @@ pub fn write(found: Survey) -> Text {
   }
 
   sections.push(conclusion(found))
+  if found.is_out_of_date_order {
+    sections.push(
+      "Warning: the ads' numbers don't rise with their dates, so trust only the figures for now.\n"
+    )
+  }
+
   sections.join("\n")
 }

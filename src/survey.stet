@@ -26,6 +26,7 @@ pub data Survey {
   masks: List<Text>,   // which positions vary, for each of the census's patterns
   example: List<u8>?,  // a name that fits a pattern
   subfolders: Int,
+  is_out_of_date_order: Bool,
   advice: Advice?,  // none if no ad was found
 }
 
@@ -52,5 +53,12 @@ pub fn run(path: Path, request: Request) -> Survey {
 
   advice = growth?.project(request.arrival_count)
     .map(coming => Advice(census.tallies, coming, request.limit))
-  Survey { census, masks, example: fitting.get(fitting.size / 2), subfolders, advice }
+  Survey {
+    census,
+    masks,
+    example: fitting.get(fitting.size / 2),
+    subfolders,
+    is_out_of_date_order: numbering.is_out_of_date_order(sampled),
+    advice,
+  }
 }
