@@ -7,33 +7,45 @@ import ./roles
 const max_exact_patterns = 32
 const fewest_names = 3
 
-// A name that's been cut up. It has a gap before each number, and one at the end.
-data Pieces { name: List<u8>, gaps: List<List<u8>>, numbers: List<List<u8>> }
+// A name has a gap before each number, and one at the end. It may have over a hundred of each, so
+// they're kept as the places where they meet, and not as copies.
+data Pieces { name: List<u8>, cuts: List<u32> }
 
 fn cut_up(name: [u8]) -> Pieces {
-  var pieces = Pieces { name, gaps: [], numbers: [] }, at = 0
+  var cuts: List<u32> = [0], at = 0
   loop {
     start = patterns.gap_end(name, at)
-    pieces.gaps.push(name[at..start])
-    if start == name.size { return pieces }
+    cuts.push(u32(start))
+    if start == name.size { return Pieces { name, cuts } }
     at = patterns.number_end(name, start)
-    pieces.numbers.push(name[start..at])
+    cuts.push(u32(at))
   }
+}
+
+fn Pieces.number_count(self) -> Int { @cuts.size / 2 - 1 }
+
+fn Pieces.gap(self, place: Int) -> List<u8> { @name[@cuts[2 * place]..@cuts[2 * place + 1]] }
+
+fn Pieces.number(self, place: Int) -> List<u8> { @name[@cuts[2 * place + 1]..@cuts[2 * place + 2]] }
+
+// The name with a 0 in place of each number.
+fn Pieces.shape(self) -> List<u8> {
+  List.filled_by(@number_count() + 1, place => @gap(place)).join("0")
 }
 
 // The number at this place in each name.
 fn column(group: [Pieces], place: Int) -> List<List<u8>> {
-  group.map(pieces => pieces.numbers[place])
+  group.map(pieces => pieces.number(place))
 }
 
 fn common_gap(group: [Pieces], place: Int) -> Gap {
-  text = positions.consensus(group.map(pieces => pieces.gaps[place])) else return :any_text
+  text = positions.consensus(group.map(pieces => pieces.gap(place))) else return :any_text
   :fixed(text)
 }
 
 // The names all have the same count of numbers.
 fn pattern_of(group: [Pieces]) -> Pattern {
-  count = group[0].numbers.size
+  count = group[0].number_count()
   guessed = roles.guess(List.filled_by(count, place => column(group, place)))
   fields =
     List.filled_by(count, place => Field { before: common_gap(group, place), role: guessed[place] })
@@ -56,7 +68,7 @@ fn has_long_serials(pattern: Pattern, group: [Pieces]) -> Bool {
 // title in them. Assorted junk would make one too, so at least one has to be common.
 fn loose_patterns(rest: [Pieces], name_count: Int) -> List<Pattern> {
   var learned = List<Pattern>()
-  for group in common_groups(rest.group_by(pieces => pieces.numbers.size), name_count) {
+  for group in common_groups(rest.group_by(pieces => pieces.number_count()), name_count) {
     if learned.is_empty() and group.size * 100 < name_count { break }
     loose = pattern_of(group)
     if has_long_serials(loose, group) { learned.push(loose) }
@@ -73,8 +85,8 @@ fn reads_alike(first: Pattern, second: Pattern, name: [u8]) -> Bool {
 
 // Names that differ only in their numbers make an exact pattern, and the rest may make loose ones.
 pub fn learn(names: [List<u8>]) -> List<Pattern> {
-  numbered = names.map(name => cut_up(name)).filter(pieces => not pieces.numbers.is_empty())
-  alike = common_groups(numbered.group_by(pieces => pieces.gaps), names.size)
+  numbered = names.map(name => cut_up(name)).filter(pieces => pieces.number_count() > 0)
+  alike = common_groups(numbered.group_by(pieces => pieces.shape()), names.size)
   exact = alike.first_items(max_exact_patterns).map(group => pattern_of(group))
   rest = numbered.filter(pieces => not exact.any(pattern => pattern.fits_whole(pieces.name)))
   loose = loose_patterns(rest, names.size)
