@@ -118,6 +118,13 @@ pub fn Advice.new(counted: [Tally], coming: Arrivals, limit: Int) -> Advice {
     result.limit == limit and result.outcomes.size == counted.size
   }
 
+  // Each scheme is judged on all that was counted, and on all that's to come.
+  claim if succeeds {
+    every at, outcome in result.outcomes {
+      identical(outcome.tally, counted[at]) and outcome.arriving.sum() == coming.pictures
+    }
+  }
+
   outcomes = counted.map(tally => Outcome(tally, coming))
   best = recommend(outcomes, limit)
   Advice { coming, limit, outcomes, best }

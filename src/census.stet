@@ -20,7 +20,7 @@ pub type Census {
   claim @misfit_examples.size <= max_misfit_examples
 
 pub fn Census.new(take known: List<Pattern>, tried: [Scheme]) -> Census {
-  claim result.examined == 0
+  claim result.examined == 0 and result.tallies.size == tried.size
 
   pattern_counts = List.filled(known.size, 0)
   Census {
@@ -44,6 +44,12 @@ fn keep_example(edit examples: List<List<u8>>, name: [u8]) {
 // Returns what the name says, if it fits a pattern.
 pub fn Census.add(edit self, name: [u8]) -> ignorable Picture? {
   claim @examined == old @examined + 1
+  claim @tallies.size == (old @tallies).size
+  claim every at, tally in @tallies {
+    tally.scheme == (old @tallies)[at].scheme
+      and tally.counts[tally.scheme.bucket(result)]
+        == (old @tallies)[at].counts[tally.scheme.bucket(result)] + 1
+  }
 
   @examined += 1
   reading = patterns.read_name(@patterns, name)
