@@ -118,7 +118,7 @@ pub fn write(found: Survey) -> Text {
   sections.push(conclusion(found))
   if found.is_out_of_date_order {
     sections.push(
-      "Warning: the ads' numbers don't rise with their dates, so trust only the figures for now.\n"
+      "Warning: the ads' numbers don't rise with their dates, so don't rely on the later figures.\n"
     )
   }
 
