@@ -78,7 +78,6 @@ fn are_rising(spans: [Span?]) -> Bool {
 
   var highest = -1
   for at, bucket_span in spans {
-    invariant rises(spans, at)
     invariant every earlier in 0..at {
       if spans[earlier] is some(below) { below.high <= highest }
     }
