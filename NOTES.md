@@ -29,7 +29,8 @@
 - A name fits a pattern if it matches as far as the ad's number, whatever follows. What varies is
   shown for the names that match all of it, and ignores strays of up to 1%.
 - The same number is the same ad in every pattern, and leading zeros don't count. A number with too
-  few digits for a scheme is padded with zeros in front.
+  few digits for a scheme is padded with zeros in front. A name whose ad number needs over 63 bits
+  fits no pattern.
 - Names that fit no pattern go in other/, as do, under a date scheme, those with no date from 1970
   to 2069. The limit applies to other/ too. The report shows the five misfits that sort first.
 - The limit counts files and not subfolders. A scheme by digits or remainder with over 1,000 folders

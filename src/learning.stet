@@ -91,9 +91,12 @@ pub fn learn(names: [List<u8>]) -> List<Pattern> {
   rest = numbered.filter(pieces => not exact.any(pattern => pattern.fits_whole(pieces.name)))
   loose = loose_patterns(rest, names.size)
 
-  // A popular title doesn't need a pattern of its own.
   var learned = List<Pattern>()
   for index, pattern in exact {
+    // A pattern reads none of its own names if their ads' numbers are too large.
+    if not alike[index].any(pieces => pattern.fits_whole(pieces.name)) { continue }
+
+    // A popular title doesn't need a pattern of its own.
     is_minor = alike[index].size * 10 < names.size
     is_covered = loose.any(wider => reads_alike(wider, pattern, alike[index][0].name))
     if not (is_minor and is_covered) { learned.push(pattern) }

@@ -90,6 +90,11 @@ test "hashes and words make no pattern" {
   ).is_empty()
 }
 
+test "numbers that are too large to read make no pattern" {
+  expect learned(List.filled(3, "10000000000000000000")).is_empty()
+  expect learned(pictures((ad, n) => "100000000000000{ad}_{n}.jpg")).is_empty()
+}
+
 test "any names can be learned from" (names: List<List<u8>>) {
   for pattern in learn(names + names + names) {
     expect not varying_positions(pattern, names).is_empty()
