@@ -154,3 +154,123 @@ test "numbers that start again each day get a warning, and rising ones don't" wi
     expect not run_command("rising").stdout.contains("Warning")
   })
 }
+
+test "the start of a hash isn't read as the ad's number" with scenarios {
+  names: List<Text> = [
+    "81c8727c62e800be708dbf37c4695dff_1000505.jpg",
+    "c4ca4238a0b923820dcc509a6f75849b_1000506.jpg",
+    "cfcd208495d565ef66e7dff9f98764da_1000505.jpg",
+  ]
+  with_photos(names, () => {
+    ran = run_command(`photos --pattern *{ad}.jpg`)
+    expect ran.exit_code == 1 and ran.stderr == ""
+    expect ran.stdout == """
+      Examined 3 names.
+
+      names  pattern    what varies (#)
+          0  *\{ad}.jpg
+
+      3 names fit no pattern:
+        81c8727c62e800be708dbf37c4695dff_1000505.jpg
+        c4ca4238a0b923820dcc509a6f75849b_1000506.jpg
+        cfcd208495d565ef66e7dff9f98764da_1000505.jpg
+
+      No scheme is recommended, since no ad's number was found. Try --pattern.
+
+      """
+  })
+}
+
+test "a hash has eight hex characters and two runs of digits, and is harmless after the ad"
+    with scenarios {
+  names: List<Text> = [
+    "1001.jpg",
+    "1002.jpg",
+    "1001a12.jpg",
+    "1002g123.jpg",
+    "1003abcd.jpg",
+    "1003_cfcd208495d5.jpg",
+    "1001a123.jpg",
+    "1002B123.jpg",
+  ]
+  with_photos(names, () => {
+    ran = run_command(`photos --pattern {ad}.jpg`)
+    expect ran.exit_code == 0 and ran.stderr == ""
+    expect ran.stdout == """
+      Examined 8 names.
+
+      names  pattern   what varies (#)
+          6  \{ad}.jpg  100#.jpg
+
+      2 names fit no pattern:
+        1001a123.jpg
+        1002B123.jpg
+
+      Later means after 6 more pictures, for about 3 ads.
+      Their numbers rise by 1 from 1003.
+
+      Schemes use the ad's number or date. A folder is overfull above 10,000 files.
+                                empty  fullest  empty  fullest  most new
+      scheme           folders    now      now  later    later    in one  verdict
+      first digit           10      9        6      9       12         6  fits, but lopsided
+      first 2 digits       100     99        6     99       12         6  fits, but lopsided
+      last digit            10      7        2      4        2         2  fits, but lopsided
+      last 2 digits        100     97        2     94        2         2  fits, but lopsided
+      remainder by 16       16     13        2     10        2         2  fits, but lopsided
+      remainder by 31       31     28        2     25        2         2  fits, but lopsided
+      remainder by 64       64     61        2     58        2         2  fits, but lopsided
+      remainder by 97       97     94        2     91        2         2  fits, but lopsided
+
+      Recommended: last digit
+        Now: 10 folders, 7 empty. The fullest is other/, with 2 files.
+        Later: 10 folders, 4 empty. The fullest is other/, with 2 files.
+        For example, 1002g123.jpg goes in 2/.
+        Names that fit no pattern go in other/.
+
+      """
+  })
+}
+
+test "a given pattern reads a hash only in a name that it matches from end to end" with scenarios {
+  names: List<Text> = [
+    "1000123a1.jpg",
+    "1000123a2.jpg",
+    "1000124a1.jpg",
+    "1000124b2.jpg",
+  ]
+  with_photos(names, () => {
+    ran = run_command(`photos --pattern {ad}a{n}.jpg`)
+    expect ran.exit_code == 0 and ran.stderr == ""
+    expect ran.stdout == """
+      Examined 4 names.
+
+      names  pattern       what varies (#)
+          3  \{ad}a\{n}.jpg  100012#a#.jpg
+
+      1 name fits no pattern:
+        1000124b2.jpg
+
+      Later means after 3 more pictures, for about 2 ads.
+      Their numbers rise by 1 from 1000124.
+
+      Schemes use the ad's number or date. A folder is overfull above 10,000 files.
+                                empty  fullest  empty  fullest  most new
+      scheme           folders    now      now  later    later    in one  verdict
+      first digit           10      9        3      9        6         3  fits, but lopsided
+      first 2 digits       100     99        3     99        6         3  fits, but lopsided
+      last digit            10      8        2      6        2         2  fits, but lopsided
+      last 2 digits        100     98        2     96        2         2  fits, but lopsided
+      remainder by 16       16     14        2     12        2         2  fits, but lopsided
+      remainder by 31       31     29        2     27        2         2  fits, but lopsided
+      remainder by 64       64     62        2     60        2         2  fits, but lopsided
+      remainder by 97       97     95        2     93        2         2  fits, but lopsided
+
+      Recommended: last digit
+        Now: 10 folders, 8 empty. The fullest is 3/, with 2 files.
+        Later: 10 folders, 6 empty. The fullest is 3/, with 2 files.
+        For example, 1000123a2.jpg goes in 3/.
+        Names that fit no pattern go in other/.
+
+      """
+  })
+}
