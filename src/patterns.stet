@@ -2,6 +2,7 @@
 // that text is and what each number means.
 import system
 import time
+import ./hashes
 import ./pictures { Picture, Serial }
 
 const digits = ascii_set("0123456789")
@@ -58,9 +59,19 @@ pub fn Gap.text(self) -> Text {
   }
 }
 
+// Whether the name has this number in it before any hash begins.
+spec fn is_before_hashes(name: [u8], serial: Int) -> Bool {
+  any start in 0..name.size {
+    name[start..number_end(name, start)].to_int() == serial
+      and not hashes.is_in_or_after(name, start)
+  }
+}
+
 // Whatever follows the ad's number may differ from the pattern, so that an unusual picture, such as
 // ad12_plan.png, still goes with the rest of its ad.
 pub fn Pattern.fit(self, name: [u8]) -> Fit? {
+  claim if result is some(fit) { fit.is_whole or is_before_hashes(name, fit.picture.serial) }
+
   var at = 0, matched = 0, fixed_bytes = 0
   var serial: Serial? = none
   var year = 0, month = 0, day = 0  // These make no date until they're all set.
@@ -95,6 +106,10 @@ pub fn Pattern.fits_whole(self, name: [u8]) -> Bool { @fit(name) is some(fit) an
 // Returns the position of the pattern that reads the name, and what it says. That's the first which
 // fits all of it, or else the one whose fixed text matches the most.
 pub fn read_name(patterns: [Pattern], name: [u8]) -> (Int, Picture)? {
+  claim if result is some((index, picture)) {
+    patterns[index].fits_whole(name) or is_before_hashes(name, picture.serial)
+  }
+
   var best: (Int, Picture)? = none
   var most_fixed = -1
   for index, pattern in patterns {

@@ -1,3 +1,5 @@
+import ./drawn { Part }
+
 fn serial_in(name: [u8], texts: [Str]) -> Int? {
   (_, picture) = try read_name(texts.map(text => parse(text)), name)
   picture.serial
@@ -64,4 +66,25 @@ test "a picture with a bad date or none still belongs to its ad" {
   expect picture_in("20260230_77.jpg", `{date}_{ad}.jpg`) == expected
   expect picture_in("77_plan.jpg", `{ad}_{date}.jpg`) == expected
   expect picture_in("123456_1.jpg", `{date}_{ad}.jpg`) is none
+}
+
+// A pattern of `count` numbers with any text before each, which has the ad's at `place`.
+fn starred(count: Int, place: Int) -> Text {
+  List.filled_by(count, at => if at == place { `*{ad}` } else { `*{n}` }).join("")
+}
+
+test "a partial match reads just the numbers that come before any hash" (parts: List<Part>) {
+  name = drawn.name_of(parts)
+  for place, number in drawn.numbers_in(name) {
+    expected = if number.is_past_hash { none } else { number.value }
+    expect serial_in(name, ["{starred(place + 1, place)}.png"]) == expected
+  }
+}
+
+test "a given pattern reads any number of a name that it matches whole" (parts: List<Part>) {
+  name = drawn.name_of(parts)
+  numbers = drawn.numbers_in(name)
+  for place, number in numbers {
+    expect serial_in(name, [starred(numbers.size, place)]) == number.value
+  }
 }
