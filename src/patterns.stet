@@ -68,21 +68,27 @@ spec fn is_before_hashes(name: [u8], serial: Int) -> Bool {
 }
 
 // Whatever follows the ad's number may differ from the pattern, so that an unusual picture, such as
-// ad12_plan.png, still goes with the rest of its ad.
+// ad12_plan.png, still goes with the rest of its ad. But a number that's inside or after a hash
+// may match by chance, so it takes the whole name to show that it's the ad's.
 pub fn Pattern.fit(self, name: [u8]) -> Fit? {
   claim if result is some(fit) { fit.is_whole or is_before_hashes(name, fit.picture.serial) }
 
   var at = 0, matched = 0, fixed_bytes = 0
-  var serial: Serial? = none
+  var serial: Serial? = none, serial_start = 0
   var year = 0, month = 0, day = 0  // These make no date until they're all set.
   for field in @fields {
+    invariant if serial is some(value) {
+      0 <= serial_start < name.size
+        and name[serial_start..number_end(name, serial_start)].to_int() == value
+    }
+
     start = gap_end(name, at)
     end = number_end(name, start)
     if start == end or not field.before.accepts(name[at..start]) { break }
     number = name[start..end]
     if not can_have_width(field.role, number.size) { break }
     match field.role {
-      :ad => serial = Serial.of(try number.to_int())
+      :ad => (serial, serial_start) = (Serial.of(try number.to_int()), start)
       :n => {}
       :date => (year, month, day) = date_parts(number)
       :year => year = short_value(number)
@@ -98,6 +104,7 @@ pub fn Pattern.fit(self, name: [u8]) -> Fit? {
   is_whole =
     matched == @fields.size and gap_end(name, at) == name.size and @ending.accepts(name[at..])
   picture = Picture { serial: try serial, date: time.Date.of(year, month, day) }
+  if not is_whole and hashes.begins_by(name, serial_start) { return none }
   Fit { picture, is_whole, fixed_bytes }
 }
 
