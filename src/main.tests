@@ -274,3 +274,138 @@ test "a given pattern reads a hash only in a name that it matches from end to en
       """
   })
 }
+
+test "names that start with a hash fit no pattern" with scenarios {
+  names: List<Text> = [
+    "6554c9cc1ce51_1000500.jpg",
+    "6557c2cc8ce43_1000500.jpg",
+    "6559c4cc7ce12_1000500.jpg",
+    "6561c3cc2ce96_1000501.jpg",
+    "6563c8cc5ce27_1000501.jpg",
+    "6568c1cc3ce70_1000501.jpg",
+  ]
+  with_photos(names, () => {
+    ran = run_command("photos")
+    expect ran.exit_code == 1 and ran.stderr == ""
+    expect ran.stdout == """
+      Examined 6 names.
+
+      No pattern was found.
+
+      6 names fit no pattern:
+        6554c9cc1ce51_1000500.jpg
+        6557c2cc8ce43_1000500.jpg
+        6559c4cc7ce12_1000500.jpg
+        6561c3cc2ce96_1000501.jpg
+        6563c8cc5ce27_1000501.jpg
+        and 1 more
+
+      No scheme is recommended, since no ad's number was found. Try --pattern.
+
+      """
+  })
+}
+
+test "names that are only a hash fit no pattern" with scenarios {
+  names: List<Text> = [
+    "3094f7712860.jpg",
+    "57f093316248.jpg",
+    "66120f481937.jpg",
+    "812f40397215.jpg",
+  ]
+  with_photos(names, () => {
+    ran = run_command("photos")
+    expect ran.exit_code == 1 and ran.stderr == ""
+    expect ran.stdout == """
+      Examined 4 names.
+
+      No pattern was found.
+
+      4 names fit no pattern:
+        3094f7712860.jpg
+        57f093316248.jpg
+        66120f481937.jpg
+        812f40397215.jpg
+
+      No scheme is recommended, since no ad's number was found. Try --pattern.
+
+      """
+  })
+}
+
+test "names that start with a hash go in other/, beside ordinary ones" with scenarios {
+  names: List<Text> = [
+    "ad1000121_1.jpg",
+    "ad1000121_2.jpg",
+    "ad1000122_1.jpg",
+    "ad1000122_2.jpg",
+    "ad1000123_1.jpg",
+    "ad1000123_2.jpg",
+    "ad1000122_c4ca4238a0b9.jpg",
+    "2906d548_1000123.jpg",
+    "4417d392_1000121.jpg",
+    "8830d761_1000122.jpg",
+  ]
+  with_photos(names, () => {
+    ran = run_command("photos --limit 5")
+    expect ran.exit_code == 0 and ran.stderr == ""
+    expect ran.stdout == """
+      Examined 10 names.
+
+      names  pattern         what varies (#)
+          7  ad\{ad}_\{n}.jpg  ad100012#_#.jpg
+
+      3 names fit no pattern:
+        2906d548_1000123.jpg
+        4417d392_1000121.jpg
+        8830d761_1000122.jpg
+
+      Later means after 7 more pictures, for about 3 ads.
+      Their numbers rise by 1 from 1000123.
+
+      Schemes use the ad's number or date. A folder is overfull above 5 files.
+                                empty  fullest  empty  fullest  most new
+      scheme           folders    now      now  later    later    in one  verdict
+      first digit           10      9        7      9       14         7  all new in one overfull folder
+      first 2 digits       100     99        7     99       14         7  all new in one overfull folder
+      last digit            10      7        3      4        3         3  fits, but lopsided
+      last 2 digits        100     97        3     94        3         3  fits, but lopsided
+      remainder by 16       16     13        3     10        3         3  fits, but lopsided
+      remainder by 31       31     28        3     25        3         3  fits, but lopsided
+      remainder by 64       64     61        3     58        3         3  fits, but lopsided
+      remainder by 97       97     94        3     91        3         3  fits, but lopsided
+
+      Recommended: last digit
+        Now: 10 folders, 7 empty. The fullest is other/, with 3 files.
+        Later: 10 folders, 4 empty. The fullest is other/, with 3 files.
+        For example, ad1000122_2.jpg goes in 2/.
+        Names that fit no pattern go in other/.
+
+      """
+  })
+}
+
+test "a hash that every name shares makes no pattern either" with scenarios {
+  names: List<Text> = [
+    "a1b2c3d4_img_1000121.jpg",
+    "a1b2c3d4_img_1000122.jpg",
+    "a1b2c3d4_img_1000123.jpg",
+  ]
+  with_photos(names, () => {
+    ran = run_command("photos")
+    expect ran.exit_code == 1 and ran.stderr == ""
+    expect ran.stdout == """
+      Examined 3 names.
+
+      No pattern was found.
+
+      3 names fit no pattern:
+        a1b2c3d4_img_1000121.jpg
+        a1b2c3d4_img_1000122.jpg
+        a1b2c3d4_img_1000123.jpg
+
+      No scheme is recommended, since no ad's number was found. Try --pattern.
+
+      """
+  })
+}
