@@ -49,7 +49,7 @@ fn pattern_of(group: [Pieces]) -> Pattern {
   guessed = roles.guess(List.filled_by(count, place => column(group, place)))
   fields =
     List.filled_by(count, place => Field { before: common_gap(group, place), role: guessed[place] })
-  Pattern { fields, ending: common_gap(group, count) }
+  Pattern { fields, ending: common_gap(group, count), is_given: false }
 }
 
 // The groups that have at least one in 1,000 of all the names, largest first.
@@ -85,6 +85,8 @@ fn reads_alike(first: Pattern, second: Pattern, name: [u8]) -> Bool {
 
 // Names that differ only in their numbers make an exact pattern, and the rest may make loose ones.
 pub fn learn(names: [List<u8>]) -> List<Pattern> {
+  claim every pattern in result { not pattern.is_given }
+
   numbered = names.map(name => cut_up(name)).filter(pieces => pieces.number_count() > 0)
   alike = common_groups(numbered.group_by(pieces => pieces.shape()), names.size)
   exact = alike.first_items(max_exact_patterns).map(group => pattern_of(group))

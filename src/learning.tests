@@ -1,5 +1,6 @@
 import time
 import xxh
+import ./drawn { Part }
 
 // The names of three pictures for each of 600 ads, which are numbered from 41,000.
 fn pictures(name: fn(Int, Int) -> Text) -> List<Text> {
@@ -104,4 +105,36 @@ test "any names can be learned from" (names: List<List<u8>>) {
 test "the positions that vary are shown" {
   names = as_bytes(pictures((ad, n) => "ad{ad.zero_pad(7)}_{n}.jpg") + ["Thumbs.db"])
   expect varying_positions(patterns.parse(`ad{ad}_{n}.jpg`), names) == "ad0041###_#.jpg"
+}
+
+// Up to eight names that differ in one number, which grows from one digit to three. So the same
+// shape may be a hash in some of them and not in others.
+data Family { before: Parts, after: Parts, size: FamilySize }
+type Parts = List<Part> where it.size <= 5
+type FamilySize = Int where 1 <= it <= 8
+
+fn Family.names(self) -> List<Text> {
+  List.filled_by(@size, i => drawn.name_of(@before) + "{i * i * i}" + drawn.name_of(@after))
+}
+
+test "each learned pattern has three names whose ad's number isn't past a hash" (
+  families: List<Family>,
+) {
+  names = families.flat_map(family => family.names())
+  numbered = names.map(name => drawn.numbers_in(name))
+  for pattern in learn(as_bytes(names)) {
+    ad = pattern.fields.find_where(field => field.role is :ad) else panic("it has an ad")
+    expect numbered.count(
+      numbers => numbers.size == pattern.fields.size and not numbers[ad].is_past_hash
+    ) >= 3
+  }
+}
+
+test "names that have no number before a hash teach no more than words do" (
+  families: List<Family>,
+) {
+  names = families.flat_map(family => family.names())
+  as_words: List<Text> =
+    names.map(name => if drawn.numbers_in(name)[0].is_past_hash { "word" } else { name })
+  expect learned(names) == learned(as_words)
 }

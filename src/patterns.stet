@@ -24,7 +24,8 @@ pub type Gap = fixed(List<u8>) | any_text
 
 pub data Field { before: Gap, role: Role }
 
-pub data Pattern { fields: List<Field>, ending: Gap }
+// A pattern is either given by the user, or learned.
+pub data Pattern { fields: List<Field>, ending: Gap, is_given: Bool }
   where fields.count(field => field.role is :ad) == 1
 
 // A name that fits a pattern as far as its ad's number. If it isn't whole, it differs after that.
@@ -71,7 +72,9 @@ spec fn is_before_hashes(name: [u8], serial: Int) -> Bool {
 // ad12_plan.png, still goes with the rest of its ad. But a number that's inside or after a hash
 // may match by chance, so it takes the whole name to show that it's the ad's.
 pub fn Pattern.fit(self, name: [u8]) -> Fit? {
-  claim if result is some(fit) { fit.is_whole or is_before_hashes(name, fit.picture.serial) }
+  claim if result is some(fit) {
+    (@is_given and fit.is_whole) or is_before_hashes(name, fit.picture.serial)
+  }
 
   var at = 0, matched = 0, fixed_bytes = 0
   var serial: Serial? = none, serial_start = 0
@@ -114,7 +117,8 @@ pub fn Pattern.fits_whole(self, name: [u8]) -> Bool { @fit(name) is some(fit) an
 // fits all of it, or else the one whose fixed text matches the most.
 pub fn read_name(patterns: [Pattern], name: [u8]) -> (Int, Picture)? {
   claim if result is some((index, picture)) {
-    patterns[index].fits_whole(name) or is_before_hashes(name, picture.serial)
+    (patterns[index].is_given and patterns[index].fits_whole(name))
+      or is_before_hashes(name, picture.serial)
   }
 
   var best: (Int, Picture)? = none
@@ -151,7 +155,7 @@ fn parse_gap(text: Str) -> Gap {
   :fixed(system.raw_name_bytes(text))
 }
 
-// Reads what `Pattern.text` writes.
+// Reads a pattern that the user gave, in the form that `Pattern.text` writes.
 pub fn parse(text: Str) -> Pattern {
   var fields = List<Field>(), rest = text
   while rest.cut('{') is (before, some(opened)) {
@@ -168,5 +172,5 @@ pub fn parse(text: Str) -> Pattern {
     fail BadPattern.broken_date
   }
 
-  Pattern { fields, ending: parse_gap(rest) }
+  Pattern { fields, ending: parse_gap(rest), is_given: true }
 }

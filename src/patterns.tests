@@ -88,3 +88,13 @@ test "a given pattern reads any number of a name that it matches whole" (parts: 
     expect serial_in(name, [starred(numbers.size, place)]) == number.value
   }
 }
+
+test "a learned pattern reads just the numbers that come before any hash" (parts: List<Part>) {
+  name = drawn.name_of(parts)
+  numbers = drawn.numbers_in(name)
+  for place, number in numbers {
+    learned = Pattern { ..parse(starred(numbers.size, place)), is_given: false }
+    expect learned.fit(name)?.picture.serial
+      == if number.is_past_hash { none } else { number.value }
+  }
+}
