@@ -31,10 +31,11 @@ def fill(start, end):
             os.link(source, name(index))
 
 
-def survey():
+def survey(*options):
     """Returns the report, and the program's peak memory in kilobytes."""
     began = time.monotonic()
-    child = subprocess.Popen([os.environ["PROGRAM"], "photos"], stdout=subprocess.PIPE, text=True)
+    command = [os.environ["PROGRAM"], "photos", *options]
+    child = subprocess.Popen(command, stdout=subprocess.PIPE, text=True)
     report = child.stdout.read()
     _, status, usage = os.wait4(child.pid, 0)
     assert status == 0, report
@@ -60,7 +61,9 @@ def come_and_go(worker, stop):
 
 os.mkdir("photos")
 fill(0, SIZE // 8)
-_, small_memory = survey()
+# Schemes with 100,000 folders are only tried for that many names or arrivals. Planning for SIZE
+# arrivals makes both surveys try the same ones, so that they differ only in the number of files.
+_, small_memory = survey("--arrivals", str(SIZE))
 
 fill(SIZE // 8, SIZE)
 report, large_memory = survey()
