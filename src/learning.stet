@@ -1,4 +1,5 @@
 // Guesses the folder's patterns from a sample of its names.
+import ./hashes
 import ./patterns { Field, Gap, Pattern }
 import ./positions
 import ./roles
@@ -27,6 +28,11 @@ fn Pieces.number_count(self) -> Int { @cuts.size / 2 - 1 }
 fn Pieces.gap(self, place: Int) -> List<u8> { @name[@cuts[2 * place]..@cuts[2 * place + 1]] }
 
 fn Pieces.number(self, place: Int) -> List<u8> { @name[@cuts[2 * place + 1]..@cuts[2 * place + 2]] }
+
+// Whether the number at this place is inside or after a hash.
+fn Pieces.is_past_hash(self, place: Int) -> Bool { hashes.begins_by(@name, @cuts[2 * place + 1]) }
+
+fn Pieces.has_hash(self) -> Bool { hashes.begins_by(@name, @name.size - 1) }
 
 // The name with a 0 in place of each number.
 fn Pieces.shape(self) -> List<u8> {
@@ -58,20 +64,63 @@ fn common_groups<K: Key>(groups: Map<K, List<Pieces>>, name_count: Int) -> List<
   groups.values().filter(group => group.size >= enough).sorted_by(group => -group.size)
 }
 
-// A hash has digits here and there, which a loose pattern would take for an ad's number.
-fn has_long_serials(pattern: Pattern, group: [Pieces]) -> Bool {
-  long = group.count(pieces => pattern.fit(pieces.name) is some(fit) and fit.picture.serial >= 100)
-  long * 10 >= group.size * 9
+// The names whose ad's number the group's pattern would read from inside or after a hash. They had
+// a say in which number that is, so it's guessed again without them.
+fn misread_names(take group: List<Pieces>) -> List<List<u8>> {
+  var misread = List<List<u8>>()
+  while group.any(pieces => pieces.has_hash()) {
+    ad = pattern_of(group).fields.find_where(field => field.role is :ad)
+      else panic("a pattern has an ad")
+    if not group.any(pieces => pieces.is_past_hash(ad)) { break }
+    for pieces in group {
+      if pieces.is_past_hash(ad) { misread.push(pieces.name) }
+    }
+
+    group.retain(pieces => not pieces.is_past_hash(ad))
+  }
+
+  misread
+}
+
+// Drops the names that would be misread if those with the same key made a pattern, and returns
+// them.
+fn drop_misread<K: Key + Copy>(
+  edit names: List<Pieces>,
+  name_count: Int,
+  key: fn(Pieces) -> K,
+) -> List<List<u8>> {
+  if not names.any(pieces => pieces.has_hash()) { return [] }
+  var misread = Set<List<u8>>()
+  for group in take common_groups(names.group_by(key), name_count) {
+    misread.extend(misread_names(group))
+  }
+
+  names.retain(pieces => not misread.has(pieces.name))
+  misread.keys()
+}
+
+fn has_long_serial(pattern: Pattern, name: [u8]) -> Bool {
+  pattern.fit(name) is some(fit) and fit.picture.serial >= 100
+}
+
+// Random text has digits here and there, which a loose pattern would take for an ad's number. The
+// dropped names that look like the pattern can count against it too. Otherwise the few UUIDs whose
+// first word isn't recognized as a hash would seem to have serial numbers.
+fn has_long_serials(pattern: Pattern, group: [Pieces], dropped: [List<u8>]) -> Bool {
+  trusting = Pattern { ..pattern, is_given: true }
+  against = dropped.count(name => trusting.fits_whole(name) and not has_long_serial(trusting, name))
+  long = group.count(pieces => has_long_serial(pattern, pieces.name))
+  long * 10 >= (group.size + against) * 9
 }
 
 // Names with the same count of numbers make a loose pattern, which suits those that have the ad's
 // title in them. Assorted junk would make one too, so at least one has to be common.
-fn loose_patterns(rest: [Pieces], name_count: Int) -> List<Pattern> {
+fn loose_patterns(rest: [Pieces], dropped: [List<u8>], name_count: Int) -> List<Pattern> {
   var learned = List<Pattern>()
   for group in common_groups(rest.group_by(pieces => pieces.number_count()), name_count) {
     if learned.is_empty() and group.size * 100 < name_count { break }
     loose = pattern_of(group)
-    if has_long_serials(loose, group) { learned.push(loose) }
+    if has_long_serials(loose, group, dropped) { learned.push(loose) }
   }
 
   learned
@@ -84,14 +133,19 @@ fn reads_alike(first: Pattern, second: Pattern, name: [u8]) -> Bool {
 }
 
 // Names that differ only in their numbers make an exact pattern, and the rest may make loose ones.
+// A name is dropped as soon as it's clear that its ad's number would be read past a hash.
 pub fn learn(names: [List<u8>]) -> List<Pattern> {
   claim every pattern in result { not pattern.is_given }
 
-  numbered = names.map(name => cut_up(name)).filter(pieces => pieces.number_count() > 0)
+  var numbered = names.map(name => cut_up(name)).filter(pieces => pieces.number_count() > 0)
+  var dropped = numbered.filter(pieces => pieces.is_past_hash(0)).map(pieces => pieces.name)
+  numbered.retain(pieces => not pieces.is_past_hash(0))
+  dropped += drop_misread(edit numbered, names.size, pieces => pieces.shape())
   alike = common_groups(numbered.group_by(pieces => pieces.shape()), names.size)
   exact = alike.first_items(max_exact_patterns).map(group => pattern_of(group))
-  rest = numbered.filter(pieces => not exact.any(pattern => pattern.fits_whole(pieces.name)))
-  loose = loose_patterns(rest, names.size)
+  var rest = numbered.filter(pieces => not exact.any(pattern => pattern.fits_whole(pieces.name)))
+  dropped += drop_misread(edit rest, names.size, pieces => pieces.number_count())
+  loose = loose_patterns(rest, dropped, names.size)
 
   var learned = List<Pattern>()
   for index, pattern in exact {

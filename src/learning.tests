@@ -136,5 +136,65 @@ test "names that have no number before a hash teach no more than words do" (
   names = families.flat_map(family => family.names())
   as_words: List<Text> =
     names.map(name => if drawn.numbers_in(name)[0].is_past_hash { "word" } else { name })
-  expect learned(names) == learned(as_words)
+  hashed = names.filter(name => drawn.numbers_in(name)[0].is_past_hash)
+  plain = learned(as_words)
+  if plain.any(text => hashed.any(name => patterns.parse(text).fits_whole(name))) {
+    // They may count against a loose pattern that they look like, but they never make one.
+    expect learned(names).all(text => plain.has(text) or not text.has('*'))
+  } else {
+    expect learned(names) == plain
+  }
+}
+
+// Twelve hex characters, which always have a letter between two digits.
+fn hash(seed: Int) -> Text { "1{xxh.xxh64("{seed}").hex(16)[..8]}1a1" }
+
+test "an ad's number is learned before a hash, and not after one" {
+  before = pictures((ad, n) => "{ad}_{hash(ad * 3 + n)}.jpg")
+  found = learn(as_bytes(before))
+  for i, name in before {
+    expect patterns.read_name(found, name)?.1.serial == 41_000 + i / 3
+  }
+
+  // The number in front of the hash isn't taken in its place.
+  front = each("", "v2_", "20260314_")
+  expect learned(pictures((ad, n) => "{front}{hash(ad * 3 + n)}_{ad}.jpg")).is_empty()
+}
+
+test "hashes don't use up the exact patterns" {
+  hashed = List.filled_by(400, i => "v2_{word(i / 10)}_1234a5678_{41_000 + i}.jpg")
+  real = List.filled_by(3, i => "ad{41_000 + i}.jpg")
+  expect learned(hashed + real) == [`ad{ad}.jpg`]
+}
+
+test "hashes don't spoil the loose pattern of names with as many numbers" {
+  hashed = pictures((ad, n) => "v2_{ad}abc{n}.jpg")
+  titled = pictures((ad, n) => "{word(ad * 3 + n)}-{ad}_{n}_1.jpg")
+  expect learned(hashed + titled) == [`*{ad}_{n}_{n}.jpg`]
+}
+
+test "the ad's place is guessed from the names that aren't misread" {
+  hashed = List.filled_by(100, i => "7_{41_000 + i}a123.jpg")
+  real = List.filled_by(3, i => "{500 + i}_1a2.jpg")
+  expect learned(hashed + real) == [`{ad}_{n}a{n}.jpg`]
+  expect learned(hashed + real[..2]).is_empty()
+}
+
+test "at most 32 exact patterns are learned" {
+  found = learned(List.filled_by(120, i => "{word(i / 3)}{i % 3}.jpg"))
+  expect found.size == 32
+}
+
+fn uuid(seed: Int) -> Text {
+  hex = xxh.xxh64("{seed}").hex(16) + xxh.xxh64("{seed} again").hex(16)
+  "{hex[..8]}-{hex[8..12]}-{hex[12..16]}-{hex[16..20]}-{hex[20..]}"
+}
+
+test "UUIDs make no pattern, though some start with a word that isn't known for a hash" {
+  expect learned(List.filled_by(3000, i => "{uuid(i)}.jpg")).is_empty()
+}
+
+test "the long numbers in hashes don't vouch for a loose pattern" {
+  short: List<Text> = ["x5-1.jpg", "y500+1.jpg", "z501=1.jpg"]
+  expect learned(short + List.filled_by(40, i => "{41_000 + i}abc1.jpg")).is_empty()
 }

@@ -70,7 +70,7 @@ spec fn is_before_hashes(name: [u8], serial: Int) -> Bool {
 
 // Whatever follows the ad's number may differ from the pattern, so that an unusual picture, such as
 // ad12_plan.png, still goes with the rest of its ad. But a number that's inside or after a hash
-// may match by chance, so it takes the whole name to show that it's the ad's.
+// may match by chance, so it's read only if the user's own pattern matches the whole name.
 pub fn Pattern.fit(self, name: [u8]) -> Fit? {
   claim if result is some(fit) {
     (@is_given and fit.is_whole) or is_before_hashes(name, fit.picture.serial)
@@ -107,7 +107,7 @@ pub fn Pattern.fit(self, name: [u8]) -> Fit? {
   is_whole =
     matched == @fields.size and gap_end(name, at) == name.size and @ending.accepts(name[at..])
   picture = Picture { serial: try serial, date: time.Date.of(year, month, day) }
-  if not is_whole and hashes.begins_by(name, serial_start) { return none }
+  if not (@is_given and is_whole) and hashes.begins_by(name, serial_start) { return none }
   Fit { picture, is_whole, fixed_bytes }
 }
 
