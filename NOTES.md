@@ -1,16 +1,7 @@
 # Notes
 
 ## Open questions
-- **Which part of a name is the advertisement?** SPEC.md doesn't say. It's taken to be one decimal
-  serial number in the name, which the survey guesses and shows, and which `--pattern` overrides.
-  Names with no such number, such as hashes, fit no pattern.
-- **How full is overfull?** More files in one folder than `--limit`, which is 10,000 by default.
-- **How far ahead should it look?** Until `--arrivals` more pictures have come, which by default is
-  as many as there are now.
-- **What if the numbers don't rise?** The projection assumes that they do. If the names' dates show
-  otherwise, as when numbers start again each day, the report ends with a warning.
-- **Which dates?** Those written in the names. A file's time can't be worked out from its name, so
-  the site couldn't find a picture by it.
+None.
 
 ## Rules that must always hold
 1. Every scheme gives each name exactly one destination.
@@ -19,15 +10,31 @@
 4. A scheme that sends all new arrivals into one overfull bucket is never recommended.
 5. Memory use doesn't grow with the number of files.
 6. The survey never changes my folder.
+7. Unless my own pattern matches the whole name, an ad's number is never read from inside or after a
+   hash. README.md says what a hash is.
 
 ## Other rules
+- The advertisement is one decimal serial number in the name, which the survey guesses and shows, and
+  which `--pattern` overrides. Names with no such number fit no pattern.
+- A folder is overfull if it has more files than `--limit`, which is 10,000 by default.
+- The projection looks ahead until `--arrivals` more pictures have come, which by default is as many
+  as there are now.
+- The projection assumes that the ads' numbers rise. If the names' dates show otherwise, as when
+  numbers start again each day, the report ends with a warning.
+- Dates are those written in the names. A file's time can't be worked out from its name, so the site
+  couldn't find a picture by it.
 - Subfolders are skipped. Every other entry is a name, including hidden files and links. On a file
   system that doesn't list entries' kinds, subfolders count as names too.
 - The folder is read twice, and every count comes from the second reading. A name that comes or goes
   during it may or may not be counted. If a reading fails, there's no report.
-- A pattern is learned if at least three names, and about one in 1,000, follow it.
-- A name fits a pattern if it matches as far as the ad's number, whatever follows. What varies is
-  shown for the names that match all of it, and ignores strays of up to 1%.
+- A pattern is learned if at least three names, and about one in 1,000, follow it. At most 32
+  exact patterns are learned, the commonest first. Those are for names that differ only in their
+  numbers, and the other names may make loose patterns, with a `*`.
+- If the guess at an ad's number falls inside or after a hash, that name doesn't count toward any
+  pattern, and an earlier number in it isn't tried instead. Many such names, as with UUIDs, can keep
+  a loose pattern that they look like from being learned.
+- A name fits a pattern if it matches as far as the ad's number, whatever follows, unless rule 7
+  forbids it. What varies is shown for the names that fit all of it, and ignores strays of up to 1%.
 - The same number is the same ad in every pattern, and leading zeros don't count. A number with too
   few digits for a scheme is padded with zeros in front. A name whose ad number needs over 63 bits
   fits no pattern.
