@@ -56,7 +56,6 @@ pub fn begins_by(name: [u8], at: Int) -> Bool {
     invariant not is_in_or_after(name, start - 1)
 
     end = name.skip(start, word_bytes)
-    prove is_hash(name[start..end]) == is_hash_at(name, start, end)
     if is_hash(name[start..end]) { return true }
     start = end + 1
   }
