@@ -1,7 +1,10 @@
 #!/usr/bin/env python3
-# Runs the built program, $PROGRAM, on a real folder: first at an eighth of its size, then at its
-# full size, and then while files come and go. The size is the argument, or 600,000 names.
+# Runs the built program, $PROGRAM, on real folders. Each style of name is surveyed at an eighth of
+# its size and at its full size, and the plain one also while files come and go. The size is the
+# argument, or 600,000 names. Memory is measured by GNU time.
 import collections
+import datetime
+import hashlib
 import os
 import re
 import subprocess
@@ -12,35 +15,71 @@ import time
 SIZE = int(sys.argv[1]) if len(sys.argv) > 1 else 600_000
 LIMIT = 10_000
 
+# Two samples of one folder differ by up to about 100 kB. This is under half a byte for each name
+# that's added, and less still at a larger size.
+MAX_GROWTH_KB = 250
+
 
 def serial(index):
     return 1_000_000 + index // 3 * 10
 
 
-def name(index):
-    return f"photos/ad{serial(index)}_{index % 3 + 1}.jpg"
+def word(index):
+    return f"{index:07}".translate(str.maketrans("0123456789", "ghijklmnop"))
 
 
-def fill(start, end):
+def digest(index):
+    return hashlib.md5(str(index).encode()).hexdigest()[:12]
+
+
+def plain(index):
+    return f"ad{serial(index)}_{index % 3 + 1}.jpg"
+
+
+def dated(index):
+    day = datetime.date(2020, 1, 1) + datetime.timedelta(days=index // 600)
+    return f"{day}_{serial(index)}_{index % 3 + 1}.jpg"
+
+
+def hashed(index):
+    return f"{serial(index)}_{digest(index)}.jpg"
+
+
+def mostly_misfits(index):
+    if index % 3 == 0:
+        return f"{word(index)}-{serial(index)}.jpg"
+    return f"{digest(index)}_{serial(index)}.jpg" if index % 3 == 1 else f"{word(index)}.tmp"
+
+
+def fill(style, indexes):
     # Links are much quicker to make than files, but a file can only have so many.
-    for index in range(start, end):
-        if (index - start) % 30_000 == 0:
-            source = name(index)
+    for count, index in enumerate(indexes):
+        path = f"{style.__name__}/{style(index)}"
+        if count % 30_000 == 0:
+            source = path
             open(source, "w").close()
         else:
-            os.link(source, name(index))
+            os.link(source, path)
 
 
-def survey(*options):
-    """Returns the report, and the program's peak memory in kilobytes."""
+def measure(*command):
+    """Returns what the command prints, and its peak memory in kilobytes."""
+    # A child's peak starts at its parent's, so Python is too large to be the parent.
+    ran = subprocess.run(["/usr/bin/time", "-f", "%M", *command], capture_output=True, text=True)
+    assert ran.returncode == 0, ran.stdout + ran.stderr
+    return ran.stdout, int(ran.stderr)
+
+
+def survey(style, *options):
     began = time.monotonic()
-    command = [os.environ["PROGRAM"], "photos", *options]
-    child = subprocess.Popen(command, stdout=subprocess.PIPE, text=True)
-    report = child.stdout.read()
-    _, status, usage = os.wait4(child.pid, 0)
-    assert status == 0, report
-    print(f"{report.splitlines()[0]} {time.monotonic() - began:.1f} s, {usage.ru_maxrss} kB")
-    return report, usage.ru_maxrss
+    report, memory = measure(os.environ["PROGRAM"], style.__name__, *options)
+    took = time.monotonic() - began
+    print(f"{style.__name__}: {report.splitlines()[0]} {took:.1f} s, {memory} kB")
+    return report, memory
+
+
+def schemes_in(report):
+    return re.findall(r"^((?:first|digit|last|remainder|date).*?)  ", report, re.MULTILINE)
 
 
 def number(report, pattern):
@@ -52,23 +91,37 @@ def number(report, pattern):
 def come_and_go(worker, stop):
     index = 0
     while not stop.is_set():
-        open(f"photos/ad{serial(SIZE + index)}_{10 + worker}.jpg", "w").close()
+        open(f"plain/ad{serial(SIZE + index)}_{10 + worker}.jpg", "w").close()
         if index >= 300:
-            os.remove(f"photos/ad{serial(SIZE + index - 300)}_{10 + worker}.jpg")
+            os.remove(f"plain/ad{serial(SIZE + index - 300)}_{10 + worker}.jpg")
         index += 3
     made[worker] = index // 3
 
 
-os.mkdir("photos")
-fill(0, SIZE // 8)
-# Schemes with 100,000 folders are only tried for that many names or arrivals. Planning for SIZE
-# arrivals makes both surveys try the same ones, so that they differ only in the number of files.
-_, small_memory = survey("--arrivals", str(SIZE))
+def check_memory(style):
+    # The small folder has every eighth name, so it has the same range of numbers and dates. With as
+    # many arrivals, both surveys try the same schemes, and differ only in the number of files.
+    options = ["--arrivals", str(SIZE), "--limit", str(SIZE)]
+    os.mkdir(style.__name__)
+    fill(style, range(0, SIZE, 8))
+    small_report, small = survey(style, *options)
+    fill(style, (index for index in range(SIZE) if index % 8 != 0))
+    large_report, large = survey(style, *options)
 
-fill(SIZE // 8, SIZE)
-report, large_memory = survey()
+    assert number(large_report, r"Examined ([\d,]+)") == SIZE
+    assert schemes_in(small_report) == schemes_in(large_report) != [], "the schemes differ"
+    assert measure("true")[1] < small / 2, "the way of measuring could hide growth"
+    assert large - small < MAX_GROWTH_KB, "memory grew with the number of files"
+    return large_report
+
+
+assert "date, by day" in schemes_in(check_memory(dated))
+assert "Every name fits a pattern." in check_memory(hashed)
+assert number(check_memory(mostly_misfits), r"([\d,]+) names fit no pattern") > SIZE * 0.6
+check_memory(plain)
+
+report, _ = survey(plain)
 assert number(report, r"Examined ([\d,]+)") == SIZE
-assert large_memory < small_memory * 1.15, "memory grew with the number of files"
 
 # Numbers that rise in tens fill only a prime's remainders evenly.
 divisor = number(report, r"Recommended: remainder by (\d+)")
@@ -85,7 +138,7 @@ workers = [threading.Thread(target=come_and_go, args=(worker, stop)) for worker 
 for worker in workers:
     worker.start()
 try:
-    report, _ = survey()
+    report, _ = survey(plain)
 finally:
     stop.set()
     for worker in workers:
