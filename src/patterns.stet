@@ -1,5 +1,7 @@
 // A name is a row of numbers with text around them. A pattern, such as `ad{ad}_{n}.jpg`, says what
 // that text is and what each number means.
+part matching
+
 import system
 import time
 import ./hashes
@@ -29,7 +31,7 @@ pub data Pattern { fields: List<Field>, ending: Gap, is_given: Bool }
   where fields.count(field => field.role is :ad) == 1
 
 // A name that fits a pattern as far as its ad's number. If it isn't whole, it differs after that.
-pub data Fit { picture: Picture, is_whole: Bool, fixed_bytes: Int }
+pub data Fit { picture: Picture, is_whole: Bool, fixed_bytes: Size }
 
 // Where the text that starts at `at` ends.
 pub fn gap_end(name: [u8], at: Int) -> Int { at + name[at..].find_in_or_end(digits) }
@@ -60,10 +62,11 @@ pub fn Gap.text(self) -> Text {
   }
 }
 
-// Whether the name has this number in it before any hash begins.
+// Whether the name has this number in it, and not as the tail of another, before any hash begins.
 spec fn is_before_hashes(name: [u8], serial: Int) -> Bool {
   any start in 0..name.size {
     name[start..number_end(name, start)].to_int() == serial
+      and (start == 0 or not name[start - 1].is_digit())
       and not hashes.is_in_or_after(name, start)
   }
 }
@@ -72,6 +75,10 @@ spec fn is_before_hashes(name: [u8], serial: Int) -> Bool {
 // ad12_plan.png, still goes with the rest of its ad. But a number that's inside or after a hash
 // may match by chance, so it's read only if the user's own pattern matches the whole name.
 pub fn Pattern.fit(self, name: [u8]) -> Fit? {
+  // It reads the number at the ad's place, and refuses only the names that don't fit.
+  claim result?.picture.serial == @ad_number(name)
+  claim if result is some(fit) { fit.is_whole == @matches_whole(name) }
+
   claim if result is some(fit) {
     (@is_given and fit.is_whole) or is_before_hashes(name, fit.picture.serial)
   }
@@ -79,14 +86,19 @@ pub fn Pattern.fit(self, name: [u8]) -> Fit? {
   var at = 0, matched = 0, fixed_bytes = 0
   var serial: Serial? = none, serial_start = 0
   var year = 0, month = 0, day = 0  // These make no date until they're all set.
-  for field in @fields {
+  for place, field in @fields {
+    invariant matched == place and at == gap_start(name, place) and @matches_first(name, place)
+    invariant (serial is none) == (place <= @ad_place())
     invariant if serial is some(value) {
-      0 <= serial_start < name.size
-        and name[serial_start..number_end(name, serial_start)].to_int() == value
+      serial_start == number_start(name, @ad_place())
+        and parsed_int(number_at(name, @ad_place())) == value
     }
 
     start = gap_end(name, at)
     end = number_end(name, start)
+    prove start == number_start(name, place)
+    prove end == run_end(name, start, true)
+    prove (field.role is :ad) == (place == @ad_place())
     if start == end or not field.before.accepts(name[at..start]) { break }
     number = name[start..end]
     if not can_have_width(field.role, number.size) { break }
@@ -116,6 +128,23 @@ pub fn Pattern.fits_whole(self, name: [u8]) -> Bool { @fit(name) is some(fit) an
 // Returns the position of the pattern that reads the name, and what it says. That's the first which
 // fits all of it, or else the one whose fixed text matches the most.
 pub fn read_name(patterns: [Pattern], name: [u8]) -> (Int, Picture)? {
+  // A name is refused only if it fits none of them.
+  claim if result is none {
+    every pattern in patterns { pattern.ad_number(name) is none }
+  }
+
+  claim if result is some((index, picture)) {
+    patterns[index].ad_number(name) == picture.serial
+      and patterns[index].fit(name)?.picture == picture
+  }
+
+  // The first that fits the whole name wins.
+  claim every at, pattern in patterns {
+    if pattern.matches_whole(name) and pattern.ad_number(name) is not none {
+      result is some((index, _)) and index <= at and patterns[index].matches_whole(name)
+    }
+  }
+
   claim if result is some((index, picture)) {
     (patterns[index].is_given and patterns[index].fits_whole(name))
       or is_before_hashes(name, picture.serial)
@@ -124,6 +153,10 @@ pub fn read_name(patterns: [Pattern], name: [u8]) -> (Int, Picture)? {
   var best: (Int, Picture)? = none
   var most_fixed = -1
   for index, pattern in patterns {
+    invariant if best is none {
+      most_fixed == -1 and every at in 0..index { patterns[at].ad_number(name) is none }
+    }
+
     fit = pattern.fit(name) else continue
     if fit.is_whole { return (index, fit.picture) }
     if fit.fixed_bytes > most_fixed {

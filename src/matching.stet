@@ -1,0 +1,74 @@
+// What it means for a name to fit a pattern, for the claims in patterns.stet. A name's numbers have
+// places from 0, and each has a gap before it.
+part of patterns
+
+// Where the run of digits, or of other bytes, that starts at `from` ends.
+spec fn run_end(name: [u8], from: Int, of_digits: Bool) -> Int {
+  require 0 <= from <= name.size
+  decreases name.size - from
+  claim from <= result <= name.size
+  claim every at in from..result { name[at].is_digit() == of_digits }
+  claim result == name.size or name[result].is_digit() != of_digits
+
+  if from == name.size or name[from].is_digit() != of_digits { return from }
+  run_end(name, from + 1, of_digits)
+}
+
+spec fn gap_start(name: [u8], place: Int) -> Int {
+  claim 0 <= result <= name.size
+  claim result == 0 or result == name.size or not name[result].is_digit()
+
+  if place <= 0 { return 0 }
+  run_end(name, run_end(name, gap_start(name, place - 1), false), true)
+}
+
+spec fn number_start(name: [u8], place: Int) -> Int { run_end(name, gap_start(name, place), false) }
+
+spec fn gap_at(name: [u8], place: Int) -> [u8] {
+  name[gap_start(name, place)..number_start(name, place)]
+}
+
+// It's empty if the name has no number at this place.
+spec fn number_at(name: [u8], place: Int) -> [u8] {
+  start = number_start(name, place)
+  name[start..run_end(name, start, true)]
+}
+
+spec fn Gap.matches(self, text: [u8]) -> Bool {
+  if self is :fixed(expected) { text == expected } else { true }
+}
+
+spec fn Field.matches(self, name: [u8], place: Int) -> Bool {
+  width = number_at(name, place).size
+  @before.matches(gap_at(name, place)) and match @role {
+    :ad | :n => width > 0
+    :date => width == 8 or width == 12 or width == 14
+    :year => width == 4
+    :month | :day => width == 1 or width == 2
+  }
+}
+
+spec fn Pattern.matches_first(self, name: [u8], count: Int) -> Bool {
+  count <= @fields.size and every place in 0..count { @fields[place].matches(name, place) }
+}
+
+pub spec fn Pattern.matches_whole(self, name: [u8]) -> Bool {
+  @matches_first(name, @fields.size)
+    and number_start(name, @fields.size) == name.size
+    and @ending.matches(gap_at(name, @fields.size))
+}
+
+spec fn Pattern.ad_place(self) -> Int { @fields.find_where(field => field.role is :ad) else 0 }
+
+// Whether the name's number at the ad's place is inside or after a hash.
+pub spec fn Pattern.has_ad_past_hash(self, name: [u8]) -> Bool {
+  hashes.is_in_or_after(name, number_start(name, @ad_place()))
+}
+
+// The ad's number, or none if the name doesn't fit.
+pub spec fn Pattern.ad_number(self, name: [u8]) -> Int? {
+  if not @matches_first(name, @ad_place() + 1) { return none }
+  if @has_ad_past_hash(name) and not (@is_given and @matches_whole(name)) { return none }
+  number = try parsed_int(number_at(name, @ad_place()))
+  if number < 1 << 63 { number } else { none }
+}
