@@ -45,7 +45,14 @@ pub fn Scheme.bucket_count(self) -> Int {
   }
 }
 
+// What's left of a number once its last digits are dropped, until it's below `bound`.
+spec fn leading(number: Int, bound: Int) -> Int {
+  if number < bound or number <= 0 { number } else { leading(number / 10, bound) }
+}
+
 fn first_digits(serial: Serial, count: Int) -> Serial {
+  claim result == leading(serial, 10.power(count))
+
   too_long = 10.pow(count)
   var digits = serial
   while digits >= too_long { digits /= 10 }
@@ -73,9 +80,32 @@ fn Period.folder(self, index: Int) -> Text {
   }
 }
 
+// Whether the picture belongs in the scheme's folder with this number, counting from 0.
+spec fn Scheme.describes(self, number: Int, picture: Picture) -> Bool {
+  match self {
+    :prefix(skip, width) =>
+      number == leading(picture.serial, 10.power(skip + width)) % 10.power(width)
+    :suffix(width) => number == picture.serial % 10.power(width)
+    :remainder(divisor) => number == picture.serial % divisor
+    :date(period) => picture.date is some(date) and match period {
+      :year => date.year == 1970 + number
+      :month => date.year == 1970 + number / 12 and date.month == number % 12 + 1
+      :day => date.day_number() == number
+    }
+  }
+}
+
 // The picture is none for a name that fits no pattern.
 pub fn Scheme.bucket(self, picture: Picture?) -> Int {
   claim 0 <= result < @bucket_count()
+
+  // Only a misfit goes in other/, or under a date scheme, a picture with no date from 1970 to 2069.
+  claim (result != other)
+    == (picture is some(found)
+      and (self is not :date(_) or (found.date is some(day) and 1970 <= day.year <= 2069)))
+
+  // The rest go where the scheme's title says.
+  claim if result != other and picture is some(found) { @describes(result - 1, found) }
 
   Picture { serial, date } = picture else return other
   1 + match self {
