@@ -11,6 +11,8 @@ pub fn Outcome.new(take tally: Tally, coming: Arrivals) -> Outcome {
     identical(result.tally, old tally) and result.arriving.sum() == coming.pictures
   }
 
+  claim if succeeds { coming.is_placed(result.tally.scheme, result.arriving) }
+
   arriving = coming.in_buckets(tally.scheme)
   Outcome { tally, arriving }
 }
@@ -105,6 +107,21 @@ pub fn recommend(outcomes: [Outcome], limit: Int) -> Int? {
   chosen
 }
 
+// Whether every new ad goes in one bucket, which they overfill. This is about the new ads' own
+// numbers and dates, so a mistake in the projected counts couldn't hide it.
+spec fn is_overfull_funnel(tally: Tally, coming: Arrivals, limit: Int) -> Bool {
+  any bucket, count in tally.counts {
+    coming.all_go_in(tally.scheme, bucket) and count + coming.pictures > limit
+  }
+}
+
+// What a scheme needs if it's to be recommended.
+pub spec fn is_safe(outcome: Outcome, coming: Arrivals, limit: Int) -> Bool {
+  stays_within(outcome, limit)
+    and not is_overfull_funnel(outcome.tally, coming, limit)
+    and tallies.is_each_ad_together(outcome.tally)
+}
+
 pub type Advice {
   pub readonly coming: Arrivals,
   pub readonly limit: Int,
@@ -112,10 +129,23 @@ pub type Advice {
   pub readonly best: Int?,
 }
   claim @best == recommend(@outcomes, @limit)
+  claim every outcome in @outcomes {
+    outcome.arriving.sum() == @coming.pictures
+      and @coming.is_placed(outcome.tally.scheme, outcome.arriving)
+  }
+  claim if @best is some(best) {
+    0 <= best < @outcomes.size and is_safe(@outcomes[best], @coming, @limit)
+  }
+  // If a scheme by digits or remainder stays within the limit, some scheme is recommended.
+  claim if @best is none {
+    every outcome in @outcomes {
+      outcome.tally.scheme is :date(_) or not stays_within(outcome, @limit)
+    }
+  }
 
 pub fn Advice.new(counted: [Tally], coming: Arrivals, limit: Int) -> Advice {
   claim if succeeds {
-    result.limit == limit and result.outcomes.size == counted.size
+    result.coming == coming and result.limit == limit and result.outcomes.size == counted.size
   }
 
   // Each scheme is judged on all that was counted, and on all that's to come.
@@ -127,5 +157,13 @@ pub fn Advice.new(counted: [Tally], coming: Arrivals, limit: Int) -> Advice {
 
   outcomes = counted.map(tally => Outcome(tally, coming))
   best = recommend(outcomes, limit)
+  prove every outcome in outcomes {
+    every bucket, count in outcome.arriving {
+      if coming.all_go_in(outcome.tally.scheme, bucket) { count == coming.pictures }
+    }
+  } by {
+    arrivals.funnel_gets_all(coming, outcome.tally.scheme, outcome.arriving, bucket)
+  }
+
   Advice { coming, limit, outcomes, best }
 }
