@@ -7,6 +7,9 @@ import ./tallies { Tally }
 
 const max_misfit_examples = 5
 
+// A name that was examined, and what it was taken to say. Only proofs keep these.
+pub data Entry { name: List<u8>, picture: Picture? }
+
 pub type Census {
   pub readonly patterns: List<Pattern>,
   pub readonly examined: Int,
@@ -14,13 +17,28 @@ pub type Census {
   pub readonly misfits: Int,  // names that fit no pattern
   pub readonly misfit_examples: List<List<u8>>,
   pub readonly tallies: List<Tally>,
+  pub readonly entries: ProofOnly<List<Entry>>,
 }
+  claim @entries.size == @examined
+  claim every entry in @entries {
+    entry.picture == patterns.read_name(@patterns, entry.name)?.1
+  }
+  claim @misfits == @entries.count(entry => entry.picture is none)
+  // Each bucket's count is that of the names which belong in it.
+  claim every tally in @tallies {
+    every bucket, count in tally.counts {
+      count == @entries.count(entry => tally.scheme.bucket(entry.picture) == bucket)
+    }
+  }
+  claim every tally in @tallies { tally.added == @entries.filter_map(entry => entry.picture) }
   claim every tally in @tallies { tally.counts.sum() == @examined }
   claim @pattern_counts.sum() + @misfits == @examined
   claim @misfit_examples.size <= max_misfit_examples
 
 pub fn Census.new(take known: List<Pattern>, tried: [Scheme]) -> Census {
   claim result.examined == 0 and result.tallies.size == tried.size
+  claim result.patterns == old known
+  claim every at, tally in result.tallies { tally.scheme == tried[at] }
 
   pattern_counts = List.filled(known.size, 0)
   Census {
@@ -30,6 +48,7 @@ pub fn Census.new(take known: List<Pattern>, tried: [Scheme]) -> Census {
     misfits: 0,
     misfit_examples: [],
     tallies: tried.map(scheme => Tally(scheme)),
+    entries: proof_only([]),
   }
 }
 
@@ -43,6 +62,8 @@ fn keep_example(edit examples: List<List<u8>>, name: [u8]) {
 
 // Returns what the name says, if it fits a pattern.
 pub fn Census.add(edit self, name: [u8]) -> ignorable Picture? {
+  claim @patterns == old @patterns and result == patterns.read_name(@patterns, name)?.1
+  claim @entries == old @entries + [Entry { name, picture: result }]
   claim @examined == old @examined + 1
   claim @tallies.size == (old @tallies).size
   claim every at, tally in @tallies {
@@ -54,6 +75,7 @@ pub fn Census.add(edit self, name: [u8]) -> ignorable Picture? {
   @examined += 1
   reading = patterns.read_name(@patterns, name)
   picture = reading.map(((_, found)) => found)
+  @entries = proof_only(@entries + [Entry { name, picture }])
   for edit tally in @tallies { tally.add(picture) }
   if reading is some((index, _)) {
     @pattern_counts[index] += 1

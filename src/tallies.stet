@@ -20,6 +20,7 @@ pub type Tally {
 
 pub fn Tally.new(scheme: Scheme) -> Tally {
   claim result.scheme == scheme and result.counts.sum() == 0
+  claim result.added.is_empty() and every count in result.counts { count == 0 }
 
   counts = List.filled(scheme.bucket_count(), 0)
   spans: List<Span?> = if scheme is :date(_) { List.filled(counts.size, none) } else { [] }
