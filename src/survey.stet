@@ -1,6 +1,6 @@
 // Reads the folder twice: once for a sample to learn from, and once to count.
 import io
-import ./advice { Advice }
+import ./advice { Advice, Outcome }
 import ./arrivals { Count }
 import ./census { Census }
 import ./folders
@@ -21,16 +21,82 @@ pub data Request {
   arrival_count: Count?,
 }
 
-pub data Survey {
-  census: Census,
-  masks: List<Text>,   // which positions vary, for each of the census's patterns
-  example: List<u8>?,  // a name that fits a pattern
-  subfolders: Int,
-  is_out_of_date_order: Bool,
-  advice: Advice?,  // none if no ad was found
+pub type Survey {
+  pub readonly census: Census,
+  pub readonly masks: List<Text>,   // which positions vary, for each of the census's patterns
+  pub readonly example: List<u8>?,  // a name that fits a pattern
+  pub readonly subfolders: Int,
+  pub readonly is_out_of_date_order: Bool,
+  pub readonly advice: Advice?,  // none if no ad was found
+}
+  // The advice judges the census's own tallies, and all of them.
+  claim if @advice is some(judged) {
+    judged.outcomes.size == @census.tallies.size
+      and every at, outcome in judged.outcomes { identical(outcome.tally, @census.tallies[at]) }
+  }
+
+pub spec fn Survey.chosen(self) -> Outcome? {
+  judged = try @advice
+  judged.outcomes[try judged.best]
+}
+
+// The harms that the chosen scheme never does, in terms of the names and not of the tallies.
+pub proof fn chosen_scheme_is_safe(found: Survey) {
+  // It never separates two names with the same ad number.
+  claim if found.chosen()?.tally.scheme is some(scheme) {
+    every first in found.census.entries {
+      every second in found.census.entries {
+        if first.picture?.serial == second.picture?.serial {
+          scheme.bucket(first.picture) == scheme.bucket(second.picture)
+        }
+      }
+    }
+  }
+
+  // No folder's names and new pictures come to more than the limit.
+  claim if found.chosen() is some(outcome) and found.advice is some(judged) {
+    every bucket, arriving in outcome.arriving {
+      found.census.entries.count(entry => outcome.tally.scheme.bucket(entry.picture) == bucket)
+          + arriving
+        <= judged.limit
+    }
+  }
+}
+
+// The second reading. It returns the number of subfolders.
+fn count_names(folder: io.Folder, edit census: Census, edit growth: Trend?) -> Int {
+  claim census.patterns == old census.patterns
+  claim if growth is some(watched) {
+    old growth is some(before)
+      and watched.picture_count - before.picture_count
+        == census.examined - census.misfits - old (census.examined - census.misfits)
+  }
+
+  folders.each_name(folder, name => {
+    if census.add(name) is some(picture) and edit growth is some(watched) { watched.add(picture) }
+  })
 }
 
 pub fn run(path: Path, request: Request) -> Survey {
+  // The advice is for the limit and the arrivals that were asked for.
+  claim if succeeds and result.advice is some(judged) {
+    judged.limit == request.limit
+      and judged.coming.pictures
+        == (request.arrival_count else (result.census.examined - result.census.misfits))
+  }
+
+  // Names are read by the given patterns, or else by ones that don't count as given.
+  claim if succeeds {
+    if request.given.is_empty() {
+      every pattern in result.census.patterns { not pattern.is_given }
+    } else {
+      result.census.patterns == request.given
+    }
+  }
+
+  // There's no survey unless the names were counted, just once and without a failure.
+  claim if succeeds { count_names.calls.size == 1 and count_names returned _ }
+
   // Both readings use one handle, so they see the same folder even if it's renamed.
   folder = io.Folder.open_to_read(path)
   var sample = Sample(sample_capacity)
@@ -47,9 +113,7 @@ pub fn run(path: Path, request: Request) -> Survey {
 
   var census = Census(known, schemes.candidates(digit_mask, name_count, has_dates))
   var growth = numbering.learn(sampled.map(picture => picture.serial)).map(site => Trend(site))
-  subfolders = folders.each_name(folder, name => {
-    if census.add(name) is some(picture) and edit growth is some(watched) { watched.add(picture) }
-  })
+  subfolders = count_names(folder, edit census, edit growth)
 
   advice = growth?.project(request.arrival_count)
     .map(coming => Advice(census.tallies, coming, request.limit))

@@ -17,7 +17,7 @@ const by_day = Scheme.date(:day)
 
 pub type Trend {
   numbering: Numbering,
-  picture_count: Int,
+  pub readonly picture_count: Int,
   ads: Sample,
   newest: Picture?,
   per_day: List<Int>,
@@ -26,6 +26,8 @@ pub type Trend {
   claim @ads.capacity == ad_sample_capacity
 
 pub fn Trend.new(site: Numbering) -> Trend {
+  claim result.picture_count == 0
+
   Trend {
     numbering: site,
     picture_count: 0,
@@ -41,6 +43,8 @@ fn is_newer(picture: Picture, than: Picture) -> Bool {
 }
 
 pub fn Trend.add(edit self, picture: Picture) {
+  claim @picture_count == old @picture_count + 1
+
   @picture_count += 1
   @ads.add(u64(picture.serial).le_bytes())
   @per_day[by_day.bucket(picture)] += 1
@@ -61,6 +65,8 @@ fn Trend.pace(self, newest: Picture) -> Pace? {
 // Projects that many more pictures, or as many as there are now. It's none if there's no ad to go
 // on from.
 pub fn Trend.project(self, wanted: Count?) -> Arrivals? {
+  claim if result is some(projected) { projected.pictures == (wanted else @picture_count) }
+
   newest = try @newest
   coming = wanted else @picture_count
   ads_now = min(@ads.distinct_count(), @picture_count)  // An estimate can come out too high.
