@@ -35,6 +35,11 @@ pub type Census {
   claim @pattern_counts.sum() + @misfits == @examined
   claim @misfit_examples.size <= max_misfit_examples
 
+pub spec fn Census.names(self) -> List<List<u8>> { @entries.map(entry => entry.name) }
+
+// How many names fit a pattern.
+pub spec fn Census.picture_count(self) -> Int { @examined - @misfits }
+
 pub fn Census.new(take known: List<Pattern>, tried: [Scheme]) -> Census {
   claim result.examined == 0 and result.tallies.size == tried.size
   claim result.patterns == old known

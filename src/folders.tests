@@ -4,8 +4,11 @@ import unix { FileControl }
 with Fs, Disk, FileInfo, FileControl = FakeDisk.new()
 
 fn names_in(folder: io.Folder) -> List<Text> {
-  var names = List<Text>()
-  _ = each_name(folder, name => names.push(name.utf8_lossy()))
+  var names = List<Text>(), listing = Listing()
+  while listing.next_batch(folder) is some(files) {
+    for file in files { names.push(file.name.utf8_lossy()) }
+  }
+
   names.sorted()
 }
 
@@ -22,14 +25,24 @@ test "subfolders are counted and not entered" {
   Fs.files["photos/old/b.jpg"] = []
   folder = io.Folder.open_to_read("photos")
   expect names_in(folder) == ["a.jpg"]
-  expect each_name(folder, _ => {}) == 1
+
+  var listing = Listing()
+  while listing.next_batch(folder) is not none {}
+  expect listing.subfolders == 1
+}
+
+test "a batch that has only subfolders isn't the end of the folder" {
+  Fs.files["photos/a.jpg"] = []
+  folder = io.Folder.open_to_read("photos")
+  FileInfo.read_names.answer_next(:ok([unix.Entry { name: "old".bytes, kind: :folder }]))
+  expect names_in(folder) == ["a.jpg"]
 }
 
 test "a failure partway isn't taken for the end of the folder" {
   Fs.files["photos/a.jpg"] = []
   folder = io.Folder.open_to_read("photos")
-  expect each_name(folder, _ => FileInfo.read_names.answer_next(:failed(:denied))) fails io.Error {
-    reason: :denied,
-    ..,
-  }
+  var listing = Listing()
+  expect listing.next_batch(folder)?.size == 1
+  FileInfo.read_names.answer_next(:failed(:denied))
+  expect listing.next_batch(folder) fails io.Error { reason: :denied, .. }
 }

@@ -3,13 +3,13 @@ import io
 import ./advice { Advice, Outcome }
 import ./arrivals { Count }
 import ./census { Census }
-import ./folders
+import ./folders { Listing }
 import ./learning
-import ./numbering
+import ./numbering { Numbering }
 import ./patterns { Pattern }
 import ./positions
 import ./samples { Sample }
-import ./schemes
+import ./schemes { Scheme }
 import ./trend { Trend }
 
 // Even half of this has about 16 names of a pattern that one name in 1,000 follows.
@@ -63,18 +63,39 @@ pub proof fn chosen_scheme_is_safe(found: Survey) {
   }
 }
 
-// The second reading. It returns the number of subfolders.
-fn count_names(folder: io.Folder, edit census: Census, edit growth: Trend?) -> Int {
-  claim census.patterns == old census.patterns
-  claim if growth is some(watched) {
-    old growth is some(before)
-      and watched.picture_count - before.picture_count
-        == census.examined - census.misfits - old (census.examined - census.misfits)
+data Counted { census: Census, growth: Trend?, subfolders: Int }
+
+// The second reading.
+fn count_names(folder: io.Folder, known: [Pattern], tried: [Scheme], site: Numbering?) -> Counted {
+  // It examines each name that the system lists, once, to the end of the folder.
+  claim if succeeds {
+    result.census.names() == folders.listed_names() and folders.has_reached_end()
   }
 
-  folders.each_name(folder, name => {
-    if census.add(name) is some(picture) and edit growth is some(watched) { watched.add(picture) }
-  })
+  claim if succeeds { result.census.patterns == known }
+  claim if succeeds and result.growth is some(watched) {
+    watched.picture_count == result.census.picture_count()
+  }
+
+  var census = Census(known, tried)
+  var growth = site.map(learned => Trend(learned))
+  var listing = Listing()
+  while listing.next_batch(folder) is some(files) {
+    invariant census.names() == folders.listed_names()
+    invariant if growth is some(watched) { watched.picture_count == census.picture_count() }
+
+    spec earlier = census.names()
+    for at, file in files {
+      invariant census.names() == earlier + files[..at].map(each_file => each_file.name)
+      invariant if growth is some(watched) { watched.picture_count == census.picture_count() }
+
+      if census.add(file.name) is some(picture) and edit growth is some(watched) {
+        watched.add(picture)
+      }
+    }
+  }
+
+  Counted { census, growth, subfolders: listing.subfolders }
 }
 
 pub fn run(path: Path, request: Request) -> Survey {
@@ -94,13 +115,17 @@ pub fn run(path: Path, request: Request) -> Survey {
     }
   }
 
-  // There's no survey unless the names were counted, just once and without a failure.
-  claim if succeeds { count_names.calls.size == 1 and count_names returned _ }
+  // Every count comes from one reading, which didn't fail.
+  claim if succeeds {
+    last count_names returned counted and identical(counted.census, result.census)
+  }
 
   // Both readings use one handle, so they see the same folder even if it's renamed.
   folder = io.Folder.open_to_read(path)
-  var sample = Sample(sample_capacity)
-  _ = folders.each_name(folder, name => sample.add(name))
+  var sample = Sample(sample_capacity), listing = Listing()
+  while listing.next_batch(folder) is some(files) {
+    for file in files { sample.add(file.name) }
+  }
 
   names = sample.sorted()
   known = if request.given.is_empty() { learning.learn(names) } else { request.given }
@@ -111,9 +136,9 @@ pub fn run(path: Path, request: Request) -> Survey {
   has_dates = sampled.any(picture => picture.date is not none)
   name_count = max(sample.distinct_count(), request.arrival_count else 0)
 
-  var census = Census(known, schemes.candidates(digit_mask, name_count, has_dates))
-  var growth = numbering.learn(sampled.map(picture => picture.serial)).map(site => Trend(site))
-  subfolders = count_names(folder, edit census, edit growth)
+  tried = schemes.candidates(digit_mask, name_count, has_dates)
+  site = numbering.learn(sampled.map(picture => picture.serial))
+  Counted { census, growth, subfolders } = count_names(folder, known, tried, site)
 
   advice = growth?.project(request.arrival_count)
     .map(coming => Advice(census.tallies, coming, request.limit))
