@@ -19,6 +19,31 @@ Options is cli.Cli { folder as "FOLDER", pattern as "--pattern PATTERN" }
 fn main() -> u8 {
   claim never uses files except [files.read]
 
+  // The survey is the one that the command line asks for.
+  claim before survey.run(path, asked) {
+    last cli.read<Options>(_, _, _, _, _) returned typed
+      and path == typed.folder.path()
+      and asked.limit == typed.limit
+      and asked.arrival_count == typed.arrivals
+      and asked.given.size == typed.pattern.size
+      and every at, text in typed.pattern {
+        patterns.parse(text) returns pattern and pattern == asked.given[at]
+      }
+  }
+
+  // The report is that survey's.
+  claim before io.write_stdout(output) {
+    last survey.run returned surveyed and output == report.write(surveyed)
+  }
+
+  // It exits with 0 just if a scheme was chosen, and the report was written.
+  claim every survey.run returned surveyed {
+    result
+      == if not io.write_stdout returned _ { 3 } else if surveyed.chosen() is none { 1 } else { 0 }
+  }
+
+  claim if survey.run returned _ { io.write_stdout.calls.size == 1 }
+
   options = cli.read<Options>("foldersplit") catch e { return cli.report(e) }
   given = options.pattern.map(text => patterns.parse(text)) catch e {
     return cli.report(cli.invalid("foldersplit", "--pattern is wrong: {e.message}"))

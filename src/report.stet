@@ -82,6 +82,8 @@ fn fill(scheme: Scheme, spread: Spread) -> Text {
 }
 
 fn recommendation(found: Survey, outcome: Outcome) -> Text {
+  claim result.starts_with("Recommended: {outcome.tally.scheme.title()}\n")
+
   scheme = outcome.tally.scheme
   var text = "Recommended: {scheme.title()}\n"
   text.add("  Now: {fill(scheme, outcome.now())}\n")
@@ -96,6 +98,13 @@ fn recommendation(found: Survey, outcome: Outcome) -> Text {
 }
 
 fn conclusion(found: Survey) -> Text {
+  // It names the chosen scheme, or says that there's none.
+  claim if found.chosen() is some(outcome) {
+    result.starts_with("Recommended: {outcome.tally.scheme.title()}\n")
+  } else {
+    result.starts_with("No scheme is recommended")
+  }
+
   advice = found.advice
     else return "No scheme is recommended, since no ad's number was found. Try --pattern.\n"
 
@@ -108,7 +117,19 @@ fn conclusion(found: Survey) -> Text {
   "No scheme is recommended, since each overfills a folder or may split an ad. Try a higher --limit.\n"
 }
 
+const date_warning =
+  "Warning: the ads' numbers don't rise with their dates, so don't rely on the later figures.\n"
+
 pub fn write(found: Survey) -> Text {
+  // Unless the folder is empty, the report ends with its conclusion and any warning.
+  claim if found.census.examined > 0 {
+    if found.is_out_of_date_order {
+      result.ends_with("\n{conclusion(found)}\n{date_warning}")
+    } else {
+      result.ends_with("\n{conclusion(found)}")
+    }
+  }
+
   if found.census.examined == 0 { return "{heading(found)}There's nothing to divide.\n" }
   var sections: List<Text> = [heading(found), pattern_table(found), misfit_list(found.census)]
   if found.advice is some(advice) {
@@ -116,11 +137,6 @@ pub fn write(found: Survey) -> Text {
   }
 
   sections.push(conclusion(found))
-  if found.is_out_of_date_order {
-    sections.push(
-      "Warning: the ads' numbers don't rise with their dates, so don't rely on the later figures.\n"
-    )
-  }
-
+  if found.is_out_of_date_order { sections.push(date_warning) }
   sections.join("\n")
 }

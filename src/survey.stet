@@ -29,6 +29,7 @@ pub type Survey {
   pub readonly is_out_of_date_order: Bool,
   pub readonly advice: Advice?,  // none if no ad was found
 }
+  claim if @advice is not none { @census.examined > 0 }
   // The advice judges the census's own tallies, and all of them.
   claim if @advice is some(judged) {
     judged.outcomes.size == @census.tallies.size

@@ -23,6 +23,8 @@ pub type Trend {
   per_day: List<Int>,
 }
   claim @per_day.size == by_day.bucket_count()
+  claim if @newest is not none { @picture_count > 0 }
+  claim @picture_count >= 0
   claim @ads.capacity == ad_sample_capacity
 
 pub fn Trend.new(site: Numbering) -> Trend {
