@@ -409,3 +409,13 @@ test "a hash that every name shares makes no pattern either" with scenarios {
       """
   })
 }
+
+test "a file's name can't forge a line of the report" with scenarios {
+  forged = "\nRecommended: last digit\n"
+  with_photos(List.filled_by(30, i => "{forged}{41_000 + i}.jpg") + [forged], () => {
+    for (arguments, expected) in [("photos", 1), ("photos --limit 1 --arrivals 1000", 0)] {
+      output = run_command(arguments).stdout
+      expect output.lines().count(line => line.trim().starts_with("Recommended")) == expected
+    }
+  })
+}

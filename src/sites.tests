@@ -2,6 +2,7 @@
 import system { FakeDisk }
 import time
 import unix { FileControl, FileInfo }
+import ./report
 import ./schemes { Scheme }
 import ./survey { Request, Survey }
 
@@ -139,5 +140,117 @@ test "every folder gets the files that the survey says, now and later" (site: Si
     scheme = outcome.tally.scheme
     expect by_folder(scheme, outcome.tally.counts) == moved(scheme, files)
     expect by_folder(scheme, outcome.arriving) == moved(scheme, new_files)
+  }
+}
+
+// How many folders a scheme needs for these files, apart from other/.
+fn folder_count(scheme: Scheme, files: [File]) -> Int {
+  match scheme {
+    :prefix(_, width) | :suffix(width) => 10.pow(width)
+    :remainder(divisor) => divisor
+    :date(period) => {
+      dates = files.filter_map(file => file.date).filter(date => date.year <= 2069)
+      (some(first), some(last)) = (dates.min(), dates.max()) else return 0
+      1 + match period {
+        :year => last.year - first.year
+        :month => (last.year - first.year) * 12 + last.month - first.month
+        :day => last.day_number() - first.day_number()
+      }
+    }
+  }
+}
+
+// Folders sort by name, except that other/ comes first.
+fn sort_key(folder: Str) -> Text {
+  if folder == "other" { "" } else { folder }
+}
+
+data Fill { folders: Int, empty: Int, fullest: Text, most: Int, is_lopsided: Bool }
+
+fn fill_of(scheme: Scheme, files: [File]) -> Fill {
+  used = moved(scheme, files).entry_list()
+  own = used.filter(entry => entry.key != "other").map(entry => entry.value)
+  fullest = used.min_by(entry => (-entry.value, sort_key(entry.key))) else panic("there are files")
+  folders = folder_count(scheme, files)
+  Fill {
+    folders,
+    empty: folders - own.size,
+    fullest: fullest.key,
+    most: fullest.value,
+    is_lopsided: own.any(count => F64(count * folders) > 1.5 * F64(own.sum())),
+  }
+}
+
+fn Fill.words(self) -> Text {
+  "{@folders.with_noun("folder")}, {@empty.with_commas()} empty. "
+    + "The fullest is {@fullest}/, with {@most.with_noun("file")}."
+}
+
+// Whether each folder's ad numbers are all above the earlier folders'.
+fn numbers_rise(scheme: Scheme, files: [File]) -> Bool {
+  placed = files.filter_map(file => (sort_key(folder_of(scheme, file)), try file.serial)).sorted()
+  every at in 1..placed.size {
+    placed[at - 1].0 == placed[at].0 or placed[at - 1].1 < placed[at].1
+  }
+}
+
+data Row { scheme: Scheme, now: Fill, later: Fill, most_new: Int, is_funnel: Bool, verdict: Text }
+
+fn row_of(scheme: Scheme, files: [File], new_files: [File], limit: Int) -> Row {
+  all_files = files + new_files
+  (now, later) = (fill_of(scheme, files), fill_of(scheme, all_files))
+  added = fill_of(scheme, new_files)
+  is_funnel = added.most == new_files.size
+  verdict = if is_funnel and moved(scheme, all_files)[added.fullest] > limit {
+    "all new in one overfull folder"
+  } else if now.most > limit {
+    "overfull now"
+  } else if later.most > limit {
+    "overfull later"
+  } else if scheme is :date(_) and not numbers_rise(scheme, files) {
+    "may split an ad"
+  } else if later.is_lopsided {
+    "fits, but lopsided"
+  } else {
+    "fits"
+  }
+
+  Row { scheme, now, later, most_new: added.most, is_funnel, verdict }
+}
+
+fn Row.words(self) -> Text {
+  figures = [@now.folders, @now.empty, @now.most, @later.empty, @later.most, @most_new]
+  "{@scheme.title()} {figures.map(figure => figure.with_commas()).join(" ")} {@verdict}"
+}
+
+fn best_of(rows: [Row]) -> Row? {
+  rows
+    .filter(row => row.verdict.starts_with("fits"))
+    .min_by(
+      row => (
+        row.later.is_lopsided,
+        row.is_funnel,
+        row.later.folders,
+        row.scheme is :prefix(_, _),
+        row.later.most,
+      )
+    )
+}
+
+test "the report has the model's figures, verdicts and choice" (site: Site, limit: Limit) {
+  found = site.survey(limit)
+  text = report.write(found)
+  lines = text.lines().map(line => line.words().list().join(" "))
+  (files, new_files) = (site.files(), site.new_files())
+  rows = found.census.tallies.map(tally => row_of(tally.scheme, files, new_files, limit))
+  for row in rows { expect lines.has(row.words()) }
+
+  if best_of(rows) is some(best) {
+    expect text.count("Recommended") == 1
+    expect text.contains(
+      "\nRecommended: {best.scheme.title()}\n  Now: {best.now.words()}\n  Later: {best.later.words()}\n"
+    )
+  } else {
+    expect text.contains("\nNo scheme is recommended") and not text.contains("Recommended")
   }
 }
