@@ -1,3 +1,5 @@
+import sim
+
 // A name of each kind that a folder has.
 type Name = picture(serial: u8, place: u8) | thumb(serial: u8) | odd(List<u8>)
 
@@ -27,4 +29,13 @@ test "the counts match those from a plain list of the names" (names: List<Name>)
   expect census.pattern_counts[1] == names.count(name => name is :thumb(_))
   expect census.misfit_examples == odd.first_items(5)
   expect census.tallies[0].counts == [odd.size] + by_digit
+}
+
+test "counting a name that fits takes no memory at all" {
+  tried = schemes.candidates("4####", 1000, has_dates: true)
+  var census = Census([patterns.parse(`{date}_{ad}.jpg`)], tried)
+  ending = each(".jpg", "_cfcd208495d5.png")
+  names = List.filled_by(2000, i => "202603{10 + i / 100}_{41_000 + i}{ending}")
+  expect sim.bytes_allocated(() => for name in names { census.add(name) }) == 0
+  expect census.pattern_counts == [2000]
 }

@@ -128,6 +128,8 @@ pub fn Pattern.fits_whole(self, name: [u8]) -> Bool { @fit(name) is some(fit) an
 // Returns the position of the pattern that reads the name, and what it says. That's the first which
 // fits all of it, or else the one whose fixed text matches the most.
 pub fn read_name(patterns: [Pattern], name: [u8]) -> (Int, Picture)? {
+  claim never allocates
+
   // A name is refused only if it fits none of them.
   claim if result is none {
     every pattern in patterns { pattern.ad_number(name) is none }

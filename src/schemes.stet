@@ -146,6 +146,8 @@ const divisors: List<Divisor> = [16, 31, 64, 97, 256, 499, 997, 4096, 9973, 32_7
 // The schemes worth trying on about this many names. Their ads' numbers have these digits, with a #
 // for each that varies.
 pub fn candidates(digit_mask: Str, name_count: Int, has_dates: Bool) -> List<Scheme> {
+  claim result.size <= 26
+
   fixed = min(digit_mask.find_or_end('#'), max_skip)
   var tried = List<Scheme>()
 

@@ -28,6 +28,8 @@ pub fn Tally.new(scheme: Scheme) -> Tally {
 }
 
 pub fn Tally.add(edit self, picture: Picture?) {
+  claim never allocates
+
   // The name is counted once, in its own bucket, and nowhere else.
   claim every bucket in 0..@counts.size {
     @counts[bucket] == (old @counts)[bucket] + if bucket == @scheme.bucket(picture) { 1 } else { 0 }
