@@ -30,6 +30,9 @@ None.
 - A pattern is learned if at least three names, and about one in 1,000, follow it. At most 32
   exact patterns are learned, the commonest first. Those are for names that differ only in their
   numbers, and the other names may make loose patterns, with a `*`.
+- A pattern isn't learned if it would take a category for the ad's number. That's when, in 99% of
+  its names, the commonest pattern reads a later number as the ad's, and has names of its own with
+  the same earlier number. So `c104_41007_plan.png` goes with `c104_41007_1.jpg`.
 - If the guess at an ad's number falls inside or after a hash, that name doesn't count toward any
   pattern, and an earlier number in it isn't tried instead. Many such names, as with UUIDs, can keep
   a loose pattern that they look like from being learned.

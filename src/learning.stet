@@ -58,6 +58,10 @@ fn pattern_of(group: [Pieces]) -> Pattern {
   Pattern { fields, ending: common_gap(group, count), is_given: false }
 }
 
+fn ad_place(pattern: Pattern) -> Int {
+  pattern.fields.find_where(field => field.role is :ad) else panic("a pattern has an ad")
+}
+
 // The groups that have at least one in 1,000 of all the names, largest first.
 fn common_groups<K: Key>(groups: Map<K, List<Pieces>>, name_count: Int) -> List<List<Pieces>> {
   enough = max(fewest_names, name_count.ceil_div(1000))
@@ -69,8 +73,7 @@ fn common_groups<K: Key>(groups: Map<K, List<Pieces>>, name_count: Int) -> List<
 fn misread_names(take group: List<Pieces>) -> List<List<u8>> {
   var misread = List<List<u8>>()
   while group.any(pieces => pieces.has_hash()) {
-    ad = pattern_of(group).fields.find_where(field => field.role is :ad)
-      else panic("a pattern has an ad")
+    ad = ad_place(pattern_of(group))
     if not group.any(pieces => pieces.is_past_hash(ad)) { break }
     for pieces in group {
       if pieces.is_past_hash(ad) { misread.push(pieces.name) }
@@ -116,6 +119,8 @@ fn has_long_serials(pattern: Pattern, group: [Pieces], dropped: [List<u8>]) -> B
 // Names with the same count of numbers make a loose pattern, which suits those that have the ad's
 // title in them. Assorted junk would make one too, so at least one has to be common.
 fn loose_patterns(rest: [Pieces], dropped: [List<u8>], name_count: Int) -> List<Pattern> {
+  claim every pattern in result { not pattern.is_given }
+
   var learned = List<Pattern>()
   for group in common_groups(rest.group_by(pieces => pieces.number_count()), name_count) {
     if learned.is_empty() and group.size * 100 < name_count { break }
@@ -130,6 +135,33 @@ fn reads_alike(first: Pattern, second: Pattern, name: [u8]) -> Bool {
   first.fits_whole(name)
     and second.fits_whole(name)
     and first.fields.map(field => field.role) == second.fields.map(field => field.role)
+}
+
+// Whether `usual` finds an ad's number later in the pattern's names, after numbers that its own
+// names have in that place too.
+fn takes_category_for_ad(pattern: Pattern, usual: Pattern, names: [List<u8>]) -> Bool {
+  place = ad_place(pattern)
+  if place >= ad_place(usual) { return false }
+  var categories = Set<List<u8>>()
+  for name in names {
+    if usual.fits_whole(name) { categories.add(cut_up(name).number(place)) }
+  }
+
+  own = names.filter(name => pattern.fits_whole(name))
+  mistaken =
+    own.count(name => categories.has(cut_up(name).number(place)) and usual.fit(name) is not none)
+  positions.is_nearly_all(mistaken, own.size)
+}
+
+// Among the few names of a rare kind, such as c104_41007_plan.png, a category can seem as varied as
+// an ad's number. Its pattern would part them from their ads, so they're left to the commonest.
+fn drop_category_patterns(edit learned: List<Pattern>, names: [List<u8>]) {
+  claim every pattern in learned { (old learned).has(pattern) }
+
+  if learned.all(pattern => ad_place(pattern) == ad_place(learned[0])) { return }
+  usual = learned.max_by(pattern => names.count(name => pattern.fits_whole(name)))
+    else panic("some patterns differ")
+  learned.retain(pattern => not takes_category_for_ad(pattern, usual, names))
 }
 
 // Names that differ only in their numbers make an exact pattern, and the rest may make loose ones.
@@ -158,7 +190,9 @@ pub fn learn(names: [List<u8>]) -> List<Pattern> {
     if not (is_minor and is_covered) { learned.push(pattern) }
   }
 
-  learned + loose
+  learned += loose
+  drop_category_patterns(edit learned, names)
+  learned
 }
 
 // Shows the names that fit all of the pattern, with a # for each digit that varies among them.

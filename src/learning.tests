@@ -198,3 +198,24 @@ test "the long numbers in hashes don't vouch for a loose pattern" {
   short: List<Text> = ["x5-1.jpg", "y500+1.jpg", "z501=1.jpg"]
   expect learned(short + List.filled_by(40, i => "{41_000 + i}abc1.jpg")).is_empty()
 }
+
+// Whether each of these names, with its ad's number, is read rightly in a folder of `usual` ones.
+fn are_read_among(usual: [Text], rare: [(Text, Int)]) -> Bool {
+  found = learn(as_bytes(usual + rare.map(((name, _)) => name)))
+  rare.all(((name, ad)) => patterns.read_name(found, name)?.1.serial == ad)
+}
+
+fn in_category(ad: Int, ending: Str) -> Text { "{100 + ad % 9}_{ad}_{ending}" }
+
+test "a rare kind of picture goes with its ad, and not with its category" {
+  ads = List.filled_by(each(3, 20, 50, 200), i => 41_000 + 2 * i)
+  usual = pictures((ad, n) => in_category(ad, "{n}.jpg"))
+  expect are_read_among(usual, ads.map(ad => (in_category(ad, "plan.png"), ad)))
+  expect are_read_among(usual, ads.map(ad => (in_category(ad, "{word(ad)}.png"), ad)))
+}
+
+test "names from before there were categories keep their own pattern" {
+  ads = List.filled_by(50, i => 90 + i)
+  usual = pictures((ad, n) => in_category(ad, "{n}.jpg"))
+  expect are_read_among(usual, ads.map(ad => ("{ad}_1.jpg", ad)))
+}
