@@ -41,4 +41,6 @@ test "numbers that would overflow are refused" {
   expect filled(after(Int.max_value() - 1, ads: 1, pictures: 1), :suffix(1)) == "7=1"
   expect after(Int.max_value() - 1, ads: 2, pictures: 2)
     .in_buckets(:suffix(1)) fails NumbersRunOut {}
+  expect after(0, ads: 2, pictures: 2, step: Int.max_value())
+    .in_buckets(:suffix(1)) fails NumbersRunOut {}
 }

@@ -33,5 +33,8 @@ expect_text out 'No scheme is recommended'
 expect_exit 2 "$PROGRAM" missing
 expect_text err 'no such file or folder'
 
+expect_exit 3 sh -c '"$PROGRAM" photos > /dev/full'
+expect_text err 'output was lost'
+
 expect_exit 0 "$PROGRAM" --help
 expect_text out usage
