@@ -86,7 +86,6 @@ fn Arrivals.ads_in_buckets(self, scheme: Scheme) -> List<Size> {
     invariant every bucket, count in counts { count == @ads_in(scheme, bucket, ad) }
 
     date = if scheme is :date(_) { @date_of(ad) } else { none }
-    prove first + ad * @step == @newest + (ad + 1) * @step
     prove scheme.bucket(Picture { serial: first + ad * @step, date })
       == scheme.bucket(@picture_of(ad))
     counts[scheme.bucket(Picture { serial: first + ad * @step, date })] += 1

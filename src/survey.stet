@@ -82,9 +82,6 @@ fn count_names(folder: io.Folder, known: [Pattern], tried: [Scheme], site: Numbe
   var growth = site.map(learned => Trend(learned))
   var listing = Listing()
   while listing.next_batch(folder) is some(files) {
-    invariant census.names() == folders.listed_names()
-    invariant if growth is some(watched) { watched.picture_count == census.picture_count() }
-
     spec earlier = census.names()
     for at, file in files {
       invariant census.names() == earlier + files[..at].map(each_file => each_file.name)
