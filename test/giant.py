@@ -7,16 +7,19 @@ import datetime
 import hashlib
 import os
 import re
+import shutil
 import subprocess
 import sys
 import threading
 import time
 
+from xxh import xxh64
+
 SIZE = int(sys.argv[1]) if len(sys.argv) > 1 else 600_000
 LIMIT = 10_000
 
-# Two samples of one folder differ by up to about 100 kB. This is under half a byte for each name
-# that's added, and less still at a larger size.
+# Two runs differ by up to about 100 kB. This is under half a byte for each name that's added, and
+# less still at a larger size.
 MAX_GROWTH_KB = 250
 
 
@@ -98,14 +101,25 @@ def come_and_go(worker, stop):
     made[worker] = index // 3
 
 
-def check_memory(style):
-    # The small folder has every eighth name, so it has the same range of numbers and dates. With as
-    # many arrivals, both surveys try the same schemes, and differ only in the number of files.
+def every_eighth(_style):
+    return range(0, SIZE, 8)
+
+
+def eighth_with_same_sample(style):
+    # Learning from names of many shapes takes up to 1 MB more for one sample than for another, at
+    # any size. The program samples the lowest hashes, so these names give the whole folder's sample.
+    return {index for index in range(SIZE) if xxh64(style(index).encode()) < 2**64 // 8}
+
+
+def check_memory(style, choose_eighth):
+    # The small folder has the large one's range of numbers and dates. With as many arrivals, both
+    # surveys try the same schemes, and differ only in the number of files.
+    eighth = choose_eighth(style)
     options = ["--arrivals", str(SIZE), "--limit", str(SIZE)]
     os.mkdir(style.__name__)
-    fill(style, range(0, SIZE, 8))
+    fill(style, eighth)
     small_report, small = survey(style, *options)
-    fill(style, (index for index in range(SIZE) if index % 8 != 0))
+    fill(style, (index for index in range(SIZE) if index not in eighth))
     large_report, large = survey(style, *options)
 
     assert number(large_report, r"Examined ([\d,]+)") == SIZE
@@ -115,11 +129,18 @@ def check_memory(style):
     return large_report
 
 
-assert "date, by day" in schemes_in(check_memory(dated))
-assert "Every name fits a pattern." in check_memory(hashed)
-assert number(check_memory(mostly_misfits), r"([\d,]+) names fit no pattern") > SIZE * 0.6
-check_memory(plain)
+# Each folder is removed in turn, since a file system in memory has room for only so many names.
+assert "date, by day" in schemes_in(check_memory(dated, every_eighth))
+shutil.rmtree("dated")
 
+assert "Every name fits a pattern." in check_memory(hashed, eighth_with_same_sample)
+shutil.rmtree("hashed")
+
+report = check_memory(mostly_misfits, eighth_with_same_sample)
+assert number(report, r"([\d,]+) names fit no pattern") > SIZE * 0.6
+shutil.rmtree("mostly_misfits")
+
+check_memory(plain, every_eighth)
 report, _ = survey(plain)
 assert number(report, r"Examined ([\d,]+)") == SIZE
 
