@@ -219,3 +219,26 @@ test "names from before there were categories keep their own pattern" {
   usual = pictures((ad, n) => in_category(ad, "{n}.jpg"))
   expect are_read_among(usual, ads.map(ad => ("{ad}_1.jpg", ad)))
 }
+
+fn thumbnails() -> List<Text> { List.filled_by(600, i => "thumb_{41_000 + i}.jpg") }
+
+test "a model's number in a title doesn't part a picture from its ad's thumbnail" {
+  titled = List.filled_by(600, i => ("{word(i)}-{100 + i % 90}-{41_000 + i}_1.jpg", 41_000 + i))
+  expect are_read_among(thumbnails(), titled)
+}
+
+test "a camera's numbers don't scatter the pictures of two ads" {
+  ads = List.filled_by(40, i => 41_007 + i / 20)
+  uploads = List.filled_by(40, i => ("ad{ads[i]}_IMG_{4500 + i}.jpg", ads[i]))
+  expect are_read_among(pictures((ad, n) => "ad{ad}_{n}.jpg"), uploads)
+}
+
+test "titled names with as many numbers can have the ad's in different places" {
+  names = List.filled_by(600, i => {
+    ad = 41_000 + i
+    name = if i % 5 == 0 { "{word(i)}-320-2015-{ad}_1.jpg" } else { "{word(i)}-{ad}_1-150x150.jpg" }
+    (name, ad)
+  })
+
+  expect are_read_among(thumbnails(), names)
+}
