@@ -242,3 +242,47 @@ test "titled names with as many numbers can have the ad's in different places" {
 
   expect are_read_among(thumbnails(), names)
 }
+
+// A number in a name that isn't the ad's.
+type Extra = place_in_ad | category | model | year | width | camera
+
+fn Extra.text(self, ad: Int, picture: Int) -> Text {
+  number = match self {
+    :place_in_ad => 1 + picture % 3
+    :category => 100 + ad % 9
+    :model => ad * ad % 997
+    :year => 1990 + ad % 37
+    :width => 150
+    :camera => 4500 + picture
+  }
+
+  "{number}"
+}
+
+type Extras = List<Extra> where it.size <= 3
+type FirstAd = Int where 40_000 <= it <= 2_000_000
+type NameCount = Int where 20 <= it <= 120
+type PerAd = Int where 1 <= it <= 40
+
+// One way that a site names some of its pictures.
+data Style { has_title: Bool, before: Extras, after: Extras, names: NameCount, per_ad: PerAd }
+
+fn Style.pictures(self, first_ad: Int, ending: Str) -> List<(Text, Int)> {
+  List.filled_by(@names, picture => {
+    ad = first_ad + picture / @per_ad * 2
+    before = @before.map(extra => "{extra.text(ad, picture)}-").join("")
+    after = @after.map(extra => "_{extra.text(ad, picture)}").join("")
+    ("{if @has_title { word(picture) } else { "" }}-{before}{ad}{after}{ending}", ad)
+  })
+}
+
+test "every picture is read with its own ad, whatever short numbers are around the ad's" (
+  first_ad: FirstAd,
+  first: Style,
+  second: Style,
+) {
+  usual = List.filled_by(300, i => ("ad{first_ad + i}_1.jpg", first_ad + i))
+  all = usual + first.pictures(first_ad, ".png") + second.pictures(first_ad, ".gif")
+  found = learn(as_bytes(all.map(((name, _)) => name)))
+  for (name, ad) in all { expect patterns.read_name(found, name)?.1.serial == ad }
+}
