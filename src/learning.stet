@@ -8,6 +8,12 @@ import ./roles
 const max_exact_patterns = 32
 const fewest_names = 3
 
+// A model, a year, a width or a camera's number is seldom this large.
+const short_below = 10_000
+
+// Most of a site's ad numbers are within this factor of its middle one.
+const ad_spread = 4
+
 // A name has a gap before each number, and one at the end. It may have over a hundred of each, so
 // they're kept as the places where they meet, and not as copies.
 data Pieces { name: List<u8>, cuts: List<u32> }
@@ -50,9 +56,16 @@ fn common_gap(group: [Pieces], place: Int) -> Gap {
 }
 
 // The names all have the same count of numbers.
-fn pattern_of(group: [Pieces]) -> Pattern {
+fn columns(group: [Pieces]) -> List<List<List<u8>>> {
+  List.filled_by(group[0].number_count(), place => column(group, place))
+}
+
+// The place of the ad's number, going by these names alone.
+fn guess_place(group: [Pieces]) -> Int { roles.find_ad(columns(group)) }
+
+fn pattern_of(group: [Pieces], ad: Int) -> Pattern {
   count = group[0].number_count()
-  guessed = roles.guess(List.filled_by(count, place => column(group, place)))
+  guessed = roles.guess(columns(group), ad)
   fields =
     List.filled_by(count, place => Field { before: common_gap(group, place), role: guessed[place] })
   Pattern { fields, ending: common_gap(group, count), is_given: false }
@@ -73,7 +86,7 @@ fn common_groups<K: Key>(groups: Map<K, List<Pieces>>, name_count: Int) -> List<
 fn misread_names(take group: List<Pieces>) -> List<List<u8>> {
   var misread = List<List<u8>>()
   while group.any(pieces => pieces.has_hash()) {
-    ad = ad_place(pattern_of(group))
+    ad = guess_place(group)
     if not group.any(pieces => pieces.is_past_hash(ad)) { break }
     for pieces in group {
       if pieces.is_past_hash(ad) { misread.push(pieces.name) }
@@ -102,6 +115,81 @@ fn drop_misread<K: Key + Copy>(
   misread.keys()
 }
 
+// The different ad numbers that these names seem to have, in order.
+fn guess_ads(group: [Pieces]) -> List<Int> {
+  Set.of(column(group, guess_place(group)).filter_map(number => number.to_int())).keys().sorted()
+}
+
+// The middle ad number of the group that has the most, and so gives the best guess.
+fn find_middle_ad(alike: [List<Pieces>], similar: [List<Pieces>]) -> Int? {
+  guesses = alike.map(group => guess_ads(group)) + similar.map(group => guess_ads(group))
+  ads = try guesses.max_by(numbers => numbers.size)
+  ads.get(ads.size / 2)
+}
+
+// The guess stands unless that number is too short for this site. Then the ad's is the first of
+// `places` that has the right size, if any has.
+fn Pieces.place_by_size(self, guessed: Int, places: [Int], middle_ad: Int) -> Int? {
+  lowest = middle_ad / ad_spread
+  serial = @number(guessed).to_int() else return guessed
+  if serial >= min(lowest, short_below) { return guessed }
+  places.first_where(
+    place => @number(place).to_int() is some(number)
+      and lowest <= number
+      and number / ad_spread <= middle_ad
+      and not @is_past_hash(place)
+  )
+}
+
+// Names whose ad's number is in the same place, and the pattern that they make.
+data Kind { names: List<Pieces>, pattern: Pattern }
+
+// Divides the names by which of their numbers has an ad's size, the largest kind first. It's none
+// if that doesn't overrule the guess.
+fn kinds_by_size(group: [Pieces], guessed: Int, middle_ad: Int, name_count: Int) -> List<Kind>? {
+  claim if result is some(kinds) {
+    every kind in kinds { not kind.pattern.is_given }
+  }
+
+  places = roles.serial_places(columns(group))
+  if group.all(
+    pieces => (pieces.place_by_size(guessed, places, middle_ad) else guessed) == guessed
+  ) {
+    return none
+  }
+
+  by_place = group.group_by(pieces => pieces.place_by_size(guessed, places, middle_ad))
+  var kinds = List<Kind>(), placed = 0
+  for names in take common_groups(by_place, name_count) {
+    ad = names[0].place_by_size(guessed, places, middle_ad) else continue
+    placed += names.size
+
+    // If no text tells two kinds apart, the larger one's pattern reads both.
+    if kinds.any(larger => larger.pattern.fits_whole(names[0].name)) { continue }
+    pattern = pattern_of(names, ad)
+    kinds.push(Kind { names, pattern })
+  }
+
+  // The oldest ads' numbers are short too, but then most of the names have no better one.
+  is_overruled = placed * 2 > group.size and kinds.any(kind => ad_place(kind.pattern) != guessed)
+  if is_overruled { kinds } else { none }
+}
+
+// A number in a title can vary as widely as an ad's, and a rare kind of name may show few ads. So a
+// group's own guess is checked against the site's other ads.
+fn kinds_in(take group: List<Pieces>, middle_ad: Int?, name_count: Int) -> List<Kind> {
+  claim every kind in result { not kind.pattern.is_given }
+
+  guessed = guess_place(group)
+  if middle_ad is some(middle)
+      and kinds_by_size(group, guessed, middle, name_count) is some(kinds) {
+    return kinds
+  }
+
+  pattern = pattern_of(group, guessed)
+  [Kind { names: group, pattern }]
+}
+
 fn has_long_serial(pattern: Pattern, name: [u8]) -> Bool {
   pattern.fit(name) is some(fit) and fit.picture.serial >= 100
 }
@@ -118,14 +206,20 @@ fn has_long_serials(pattern: Pattern, group: [Pieces], dropped: [List<u8>]) -> B
 
 // Names with the same count of numbers make a loose pattern, which suits those that have the ad's
 // title in them. Assorted junk would make one too, so at least one has to be common.
-fn loose_patterns(rest: [Pieces], dropped: [List<u8>], name_count: Int) -> List<Pattern> {
+fn loose_patterns(
+  take groups: List<List<Pieces>>,
+  middle_ad: Int?,
+  dropped: [List<u8>],
+  name_count: Int,
+) -> List<Pattern> {
   claim every pattern in result { not pattern.is_given }
 
   var learned = List<Pattern>()
-  for group in common_groups(rest.group_by(pieces => pieces.number_count()), name_count) {
+  for group in take groups {
     if learned.is_empty() and group.size * 100 < name_count { break }
-    loose = pattern_of(group)
-    if has_long_serials(loose, group, dropped) { learned.push(loose) }
+    for kind in kinds_in(group, middle_ad, name_count) {
+      if has_long_serials(kind.pattern, kind.names, dropped) { learned.push(kind.pattern) }
+    }
   }
 
   learned
@@ -144,7 +238,9 @@ fn takes_category_for_ad(pattern: Pattern, usual: Pattern, names: [List<u8>]) ->
   if place >= ad_place(usual) { return false }
   var categories = Set<List<u8>>()
   for name in names {
-    if usual.fits_whole(name) { categories.add(cut_up(name).number(place)) }
+    if usual.fits_whole(name) and not pattern.fits_whole(name) {
+      categories.add(cut_up(name).number(place))
+    }
   }
 
   own = names.filter(name => pattern.fits_whole(name))
@@ -173,20 +269,25 @@ pub fn learn(names: [List<u8>]) -> List<Pattern> {
   var dropped = numbered.filter(pieces => pieces.is_past_hash(0)).map(pieces => pieces.name)
   numbered.retain(pieces => not pieces.is_past_hash(0))
   dropped += drop_misread(edit numbered, names.size, pieces => pieces.shape())
-  alike = common_groups(numbered.group_by(pieces => pieces.shape()), names.size)
-  exact = alike.first_items(max_exact_patterns).map(group => pattern_of(group))
+  var alike = common_groups(numbered.group_by(pieces => pieces.shape()), names.size)
+  alike.truncate(max_exact_patterns)
+  exact = alike.map(group => pattern_of(group, guess_place(group)))
   var rest = numbered.filter(pieces => not exact.any(pattern => pattern.fits_whole(pieces.name)))
   dropped += drop_misread(edit rest, names.size, pieces => pieces.number_count())
-  loose = loose_patterns(rest, dropped, names.size)
+  similar = common_groups(rest.group_by(pieces => pieces.number_count()), names.size)
+  middle_ad = find_middle_ad(alike, similar)
+  loose = loose_patterns(similar, middle_ad, dropped, names.size)
 
   var learned = List<Pattern>()
-  for index, pattern in exact {
+  for group in take alike {
+    is_minor = group.size * 10 < names.size
+    Kind { names: own, pattern } = kinds_in(group, middle_ad, names.size)[0]
+
     // A pattern reads none of its own names if their ads' numbers are too large.
-    if not alike[index].any(pieces => pattern.fits_whole(pieces.name)) { continue }
+    if not own.any(pieces => pattern.fits_whole(pieces.name)) { continue }
 
     // A popular title doesn't need a pattern of its own.
-    is_minor = alike[index].size * 10 < names.size
-    is_covered = loose.any(wider => reads_alike(wider, pattern, alike[index][0].name))
+    is_covered = loose.any(wider => reads_alike(wider, pattern, own[0].name))
     if not (is_minor and is_covered) { learned.push(pattern) }
   }
 

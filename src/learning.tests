@@ -286,3 +286,32 @@ test "every picture is read with its own ad, whatever short numbers are around t
   found = learn(as_bytes(all.map(((name, _)) => name)))
   for (name, ad) in all { expect patterns.read_name(found, name)?.1.serial == ad }
 }
+
+test "older and newer ads keep their numbers, beside a width or a time of the usual ads' size" {
+  usual = List.filled_by(600, i => "ad{2000 + i}.jpg")
+  expect are_read_among(usual, List.filled_by(50, i => ("{9000 + i}_1920x1080.jpg", 9000 + i)))
+
+  recent = List.filled_by(600, i => "ad{120_000 + i}.jpg")
+  timed = List.filled_by(50, i => ("{500 + i}_20200314_{clock(40_000 + i)}.jpg", 500 + i))
+  tagged = List.filled_by(50, i => ("{10_000 + i}_{110_000 + 7 * i}.png", 10_000 + i))
+  expect are_read_among(recent, timed + tagged)
+}
+
+test "a few prices in the oldest ads' titles aren't taken for their numbers" {
+  old_ads = List.filled_by(100, i => {
+    price = if i % 10 == 0 { 40_000 + i } else { 50 }
+    ("{500 + i}-{word(i)}-{price}.jpg", 500 + i)
+  })
+
+  expect are_read_among(thumbnails(), old_ads)
+}
+
+test "a pattern's own names aren't categories because a wider pattern fits them too" {
+  names = List.filled_by(600, i => {
+    ad = 41_000 + i
+    name = if i % 3 == 0 { "{word(i)}-13-{word(i)}-{ad}_1.jpg" } else { "{word(i)}-{ad}_1_800.jpg" }
+    (name, ad)
+  })
+
+  expect are_read_among([], names)
+}

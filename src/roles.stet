@@ -78,7 +78,8 @@ fn looks_of(columns: [Column]) -> List<Look> {
 // Names run from the general to the particular, so the ad is the first number that varies widely.
 // One before it, such as a category, varies far less. One after it may be the picture's own, which
 // varies even more.
-fn find_ad(columns: [Column], looks: [Look]) -> Int {
+pub fn find_ad(columns: [Column]) -> Int {
+  looks = looks_of(columns)
   best = looks.map(look => look.likelihood).max()
   places =
     List.filled_by(looks.size, place => place).filter(place => looks[place].likelihood == best)
@@ -88,10 +89,17 @@ fn find_ad(columns: [Column], looks: [Look]) -> Int {
     else panic("the most varied number qualifies")
 }
 
-// Gives one role for each column. If the names have several dates, only the first is used.
-pub fn guess(columns: [Column]) -> List<Role> {
+// The places whose numbers aren't a date or a time of day.
+pub fn serial_places(columns: [Column]) -> List<Int> {
   looks = looks_of(columns)
-  ad = find_ad(columns, looks)
+  List
+    .filled_by(looks.size, place => place)
+    .filter(place => looks[place] is :large | :stamp | :counter)
+}
+
+// Gives one role for each column. If the names have several dates, only the first is used.
+pub fn guess(columns: [Column], ad: Int) -> List<Role> {
+  looks = looks_of(columns)
   var guessed = List.filled(looks.size, Role.n)
   guessed[ad] = :ad
   if looks.find_where(look => look is :stamp | :date | :year) is some(start) {
