@@ -419,3 +419,13 @@ test "a file's name can't forge a line of the report" with scenarios {
     }
   })
 }
+
+test "a site that has just begun to count in tens isn't told to use the last digit" with scenarios {
+  serials = List.filled_by(1000, i => 41_000 + i) + List.filled_by(100, i => 42_000 + 10 * i)
+  with_photos(serials.map(serial => "ad{serial}_1.jpg"), () => {
+    output = run_command("photos --limit 500").stdout
+    expect output.contains("Their numbers rise by 10 from 42990.")
+    expect row(output, "last digit").ends_with("all new in one overfull folder")
+    expect output.contains("Recommended: remainder by 31\n")
+  })
+}
