@@ -53,6 +53,31 @@ test "the survey foresees what happens when the site really doubles" (
   expect if advice.best is some(best) { fitting[best] } else { not fitting.has(true) }
 }
 
+type EarlierCount = Int where 0 <= it <= 200
+type RecentCount = Int where 25 <= it <= 60
+
+test "the survey foresees what happens when the site's step has grown" (
+  start: Start,
+  step: Step,
+  growth: Step,
+  earlier: EarlierCount,
+  recent: RecentCount,
+) {
+  doubled = List.filled_by(
+    2 * (earlier + recent),
+    ad => start + (min(ad, earlier) + max(ad - earlier, 0) * growth.size) * step.size,
+  )
+  for serial in doubled[..earlier + recent] { Fs.files["photos/ad{serial}.jpg"] = [] }
+
+  found = run("photos", Request { given: [], limit: 100, arrival_count: none })
+  advice = found.advice else panic("there are ads")
+  for outcome in advice.outcomes {
+    scheme = outcome.tally.scheme
+    expect outcome.most_arriving() == model_fullest(scheme, doubled[earlier + recent..])
+    expect outcome.later().most_files == model_fullest(scheme, doubled)
+  }
+}
+
 fn listing(names: [Str]) -> FileInfo.read_names {
   :ok(names.map(name => unix.Entry { name: name.bytes, kind: :file }))
 }
