@@ -53,8 +53,9 @@ None.
   names or arrivals.
 - Date schemes are tried only if names have dates, and need folders only from the first date to the
   last. One "may split an ad" unless each folder's ad numbers are all above the earlier folders'.
-- New ads take every number after the newest, in the site's usual step. They have today's average
-  number of pictures, and come at the pace of the last 28 days. No file is projected to be deleted.
+- New ads take every number after the newest, in the site's usual step, or in a multiple of it that
+  the newest 25 ads all keep to. They have today's average number of pictures, and come at the pace
+  of the last 28 days. No file is projected to be deleted.
 - Numbers far above the rest are strays, and not the newest, if they're in under 5% of the names.
 - A scheme is lopsided if its fullest folder will have over 1.5 times the average.
 - Of the schemes that fit, the best isn't lopsided, then spreads new pictures over several folders,

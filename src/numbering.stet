@@ -14,7 +14,8 @@ pub fn Numbering.includes(self, serial: Serial) -> Bool {
 const run_size = 9
 const recent_count = 100 * run_size
 
-fn common_step(run: [Serial]) -> Step {
+// The run has at least two different numbers.
+pub fn common_step(run: [Serial]) -> Step {
   var step = 0
   for serial in run { step = step.gcd(serial - run[0]) }
   step

@@ -1,5 +1,5 @@
-// Watches the pictures go by for what a projection starts from: the newest ad, how many pictures an
-// ad has, and how many come in a day.
+// Watches the pictures go by for what a projection starts from: the newest ads, how many pictures
+// an ad has, and how many come in a day.
 import time
 import ./arrivals { Arrivals, Count, Pace }
 import ./numbering { Numbering }
@@ -13,18 +13,20 @@ const ad_sample_capacity = 32_768
 // Whole weeks, so that weekends weigh as they should.
 const recent_days = 28
 
+// This many ads' numbers share a factor by chance in under one folder in ten million.
+const newest_count = 25
+
 const by_day = Scheme.date(:day)
 
 pub type Trend {
   numbering: Numbering,
   pub readonly picture_count: Int,
   ads: Sample,
-  newest: Picture?,
+  newest: List<Picture>,  // the latest picture of each of the newest ads, highest number first
   per_day: List<Int>,
 }
   claim @per_day.size == by_day.bucket_count()
-  claim if @newest is not none { @picture_count > 0 }
-  claim @picture_count >= 0
+  claim @newest.size <= min(newest_count, @picture_count)
   claim @ads.capacity == ad_sample_capacity
 
 pub fn Trend.new(site: Numbering) -> Trend {
@@ -34,14 +36,22 @@ pub fn Trend.new(site: Numbering) -> Trend {
     numbering: site,
     picture_count: 0,
     ads: Sample(ad_sample_capacity),
-    newest: none,
+    newest: [],
     per_day: List.filled(by_day.bucket_count(), 0),
   }
 }
 
-// A picture that was added to the newest ad later is newer still.
-fn is_newer(picture: Picture, than: Picture) -> Bool {
-  (picture.serial, by_day.bucket(picture)) > (than.serial, by_day.bucket(than))
+fn keep_if_new(edit newest: List<Picture>, picture: Picture) {
+  claim newest.size <= min(newest_count, (old newest).size + 1)
+
+  at = newest.partition_point(kept => kept.serial > picture.serial)
+  if newest.get(at)?.serial != picture.serial {
+    newest.insert(at, picture)
+  } else if by_day.bucket(picture) > by_day.bucket(newest[at]) {
+    newest[at] = picture
+  }
+
+  newest.truncate(newest_count)
 }
 
 pub fn Trend.add(edit self, picture: Picture) {
@@ -50,8 +60,13 @@ pub fn Trend.add(edit self, picture: Picture) {
   @picture_count += 1
   @ads.add(u64(picture.serial).le_bytes())
   @per_day[by_day.bucket(picture)] += 1
-  if @newest is some(newest) and not is_newer(picture, newest) { return }
-  if @numbering.includes(picture.serial) { @newest = picture }
+  if @numbering.includes(picture.serial) { keep_if_new(edit @newest, picture) }
+}
+
+// The sample is slow to show that the step has grown, as it does when a site adds a database.
+fn Trend.step(self) -> Count {
+  if @newest.size < newest_count { return @numbering.step }
+  numbering.common_step(@newest.map(picture => picture.serial))
 }
 
 // Only recent days count, since many older ads have been deleted.
@@ -69,15 +84,9 @@ fn Trend.pace(self, newest: Picture) -> Pace? {
 pub fn Trend.project(self, wanted: Count?) -> Arrivals? {
   claim if result is some(projected) { projected.pictures == (wanted else @picture_count) }
 
-  newest = try @newest
+  newest = try @newest.first()
   coming = wanted else @picture_count
   ads_now = min(@ads.distinct_count(), @picture_count)  // An estimate can come out too high.
   ads = coming.mul_div(ads_now, @picture_count, :ceiling) else panic("a share is at most the whole")
-  Arrivals {
-    pictures: coming,
-    ads,
-    newest: newest.serial,
-    step: @numbering.step,
-    pace: @pace(newest),
-  }
+  Arrivals { pictures: coming, ads, newest: newest.serial, step: @step(), pace: @pace(newest) }
 }
