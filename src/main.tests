@@ -429,3 +429,13 @@ test "a site that has just begun to count in tens isn't told to use the last dig
     expect output.contains("Recommended: remainder by 31\n")
   })
 }
+
+test "one odd name for the newest ad doesn't spoil the dates' projection" with scenarios {
+  dated = List.filled_by(600, i => "{41_000 + i / 3}_202603{10 + i / 150}_{1 + i % 3}.jpg")
+  odd: Text = each("41200.tmp", "41200_20620313_1.jpg", "41200_20240101_1.jpg")
+  with_photos(dated + [odd], () => {
+    output = run_command("photos --limit 200").stdout
+    expect output.contains("after 2026-03-13.\n")
+    expect not row(output, "date, by day").contains("overfull")
+  })
+}
