@@ -35,3 +35,28 @@ test "a young folder's pace counts only the days that it has had" {
   pace = trend_of([on_day(10, 20_000), on_day(20, 20_001), on_day(20, 20_002)]).project(none)?.pace
   expect pace == Pace { last_date: time.Date.from_day_number(20_002), pictures: 3, days: 3 }
 }
+
+type AdsPerDay = Int where 1 <= it <= 40
+type Distance = Int where 28 <= it <= 15_000
+type OddDate = missing | before(Distance) | after(Distance)
+type OddDates = List<OddDate> where it.size <= 5
+
+test "the pace is the same, whatever odd dates a few of the newest ads have" (
+  per_day: AdsPerDay,
+  odd_dates: OddDates,
+) {
+  steady = List.filled_by(40 * per_day, ad => on_day(10 * ad, 20_000 + ad / per_day))
+  var trend = Trend(Numbering { step: 10, anchor: 0, top: 20_000, reach: 1000 })
+  for picture in steady { trend.add(picture) }
+  for at, odd in odd_dates {
+    serial = 10 * (steady.size + at)
+    trend.add(match odd {
+      :missing => Picture { serial, date: none }
+      :before(days) => on_day(serial, 20_039 - days)
+      :after(days) => on_day(serial, 20_039 + days)
+    })
+  }
+
+  expect trend.project(none)?.pace
+    == Pace { last_date: time.Date.from_day_number(20_039), pictures: 28 * per_day, days: 28 }
+}
