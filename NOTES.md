@@ -56,6 +56,8 @@ None.
 - New ads take every number after the newest, in the site's usual step, or in a multiple of it that
   the newest 25 ads all keep to. They have today's average number of pictures, and come at the pace
   of the last 28 days. No file is projected to be deleted.
+- The last day is the latest among the newest 25 ads, leaving out a few that are over a week ahead of
+  the rest. If half of those ads have no date, new ones are projected to have none.
 - Numbers far above the rest are strays, and not the newest, if they're in under 5% of the names.
 - A scheme is lopsided if its fullest folder will have over 1.5 times the average.
 - Of the schemes that fit, the best isn't lopsided, then spreads new pictures over several folders,

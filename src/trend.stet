@@ -69,14 +69,25 @@ fn Trend.step(self) -> Count {
   numbering.common_step(@newest.map(picture => picture.serial))
 }
 
+// The bucket of the day that the site has reached, or none if half of its newest ads have no date.
+// A few may have a wrong one, so the days are real up to the first jump that's wider than a week
+// and than their middle half.
+fn Trend.last_day(self) -> Int? {
+  days = @newest.map(picture => by_day.bucket(picture)).filter(day => day != schemes.other).sorted()
+  if days.size * 2 <= @newest.size { return none }
+  reach = max(days[days.size * 3 / 4] - days[days.size / 4], 7)
+  var last = days.size / 2
+  while last + 1 < days.size and days[last + 1] - days[last] <= reach { last += 1 }
+  days[last]
+}
+
 // Only recent days count, since many older ads have been deleted.
-fn Trend.pace(self, newest: Picture) -> Pace? {
-  last = by_day.bucket(newest)
-  if last == schemes.other { return none }
+fn Trend.pace(self) -> Pace? {
+  last = try @last_day()
   so_far = @per_day[1..last + 1]
-  first = so_far.find_where(count => count > 0) else panic("the newest picture was counted")
+  first = so_far.find_where(count => count > 0) else panic("the last day's picture was counted")
   recent = so_far[first..].last_items(recent_days)
-  Pace { last_date: try newest.date, pictures: recent.sum(), days: recent.size }
+  Pace { last_date: time.Date.from_day_number(last - 1), pictures: recent.sum(), days: recent.size }
 }
 
 // Projects that many more pictures, or as many as there are now. It's none if there's no ad to go
@@ -88,5 +99,5 @@ pub fn Trend.project(self, wanted: Count?) -> Arrivals? {
   coming = wanted else @picture_count
   ads_now = min(@ads.distinct_count(), @picture_count)  // An estimate can come out too high.
   ads = coming.mul_div(ads_now, @picture_count, :ceiling) else panic("a share is at most the whole")
-  Arrivals { pictures: coming, ads, newest: newest.serial, step: @step(), pace: @pace(newest) }
+  Arrivals { pictures: coming, ads, newest: newest.serial, step: @step(), pace: @pace() }
 }

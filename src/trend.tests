@@ -60,3 +60,15 @@ test "the pace is the same, whatever odd dates a few of the newest ads have" (
   expect trend.project(none)?.pace
     == Pace { last_date: time.Date.from_day_number(20_039), pictures: 28 * per_day, days: 28 }
 }
+
+test "a site that has stopped dating its names has no pace" {
+  dated = List.filled_by(80, i => on_day(10 * i, 20_000 + i / 2))
+  expect trend_of(dated + undated(List.filled_by(13, i => 800 + 10 * i))).project(none)?.pace
+    is none
+}
+
+test "a slow site's latest date isn't taken for a wrong one" {
+  count = each(1..=30)
+  monthly = List.filled_by(count, i => on_day(10 * i, 20_000 + 30 * i))
+  expect trend_of(monthly).project(none)?.pace?.last_date == monthly[count - 1].date
+}
