@@ -1,5 +1,6 @@
 import system { FakeDisk }
 import unix { FileControl, FileInfo }
+import ./report
 import ./schemes { Scheme }
 
 with Fs, Disk, FileInfo, FileControl = FakeDisk.new()
@@ -83,14 +84,14 @@ fn listing(names: [Str]) -> FileInfo.read_names {
 }
 
 // Surveys a folder that has one set of names at the first reading, and another at the second.
-fn survey_of_changing(first: [Str], second: [Str]) -> Survey {
+fn survey_of_changing(first: [Str], second: [Str], given: List<Pattern> = []) -> Survey {
   Fs.files["photos/unlisted"] = []
   for names in [first, second] {
     if not names.is_empty() { FileInfo.read_names.answer_next(listing(names)) }
     FileInfo.read_names.answer_next(listing([]))
   }
 
-  run("photos", Request { given: [], limit: 100, arrival_count: none })
+  run("photos", Request { given, limit: 100, arrival_count: none })
 }
 
 const three: List<Text> = ["ad101.jpg", "ad102.jpg", "ad103.jpg"]
@@ -117,4 +118,11 @@ test "a failure in the second reading gives no survey" {
     reason: :missing,
     ..,
   }
+}
+
+test "names that fit, but that the sample missed, aren't said to have no ad's number" {
+  found = survey_of_changing(["Thumbs.db"], three, [patterns.parse(`ad{ad}.jpg`)])
+  expect report.write(found).ends_with(
+    "No scheme is recommended, since too few names fit a pattern to project from. Try --pattern.\n"
+  )
 }
