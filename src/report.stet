@@ -97,6 +97,8 @@ fn recommendation(found: Survey, outcome: Outcome) -> Text {
   text
 }
 
+const no_ad_found = "No scheme is recommended, since no ad's number was found. Try --pattern.\n"
+
 fn conclusion(found: Survey) -> Text {
   // It names the chosen scheme, or says that there's none.
   claim if found.chosen() is some(outcome) {
@@ -105,8 +107,9 @@ fn conclusion(found: Survey) -> Text {
     result.starts_with("No scheme is recommended")
   }
 
-  advice = found.advice
-    else return "No scheme is recommended, since no ad's number was found. Try --pattern.\n"
+  claim if result == no_ad_found { found.census.picture_count() == 0 }
+
+  advice = found.advice else return no_ad_found
 
   if advice.best is some(best) { return recommendation(found, advice.outcomes[best]) }
   if found.census.misfits > advice.limit {
