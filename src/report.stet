@@ -109,7 +109,10 @@ fn conclusion(found: Survey) -> Text {
 
   claim if result == no_ad_found { found.census.picture_count() == 0 }
 
-  advice = found.advice else return no_ad_found
+  advice = found.advice else {
+    if found.census.misfits == found.census.examined { return no_ad_found }
+    return "No scheme is recommended, since too few names fit a pattern to project from. Try --pattern.\n"
+  }
 
   if advice.best is some(best) { return recommendation(found, advice.outcomes[best]) }
   if found.census.misfits > advice.limit {
