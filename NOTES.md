@@ -34,7 +34,7 @@ None.
   name with the most ads. A guess that's under both 10,000 and a quarter of it is passed over for
   the first number that's within four times of it, and isn't a date, a time or past a hash. So
   `bmw-320-41007_1.jpg` goes with `thumb_41007.jpg`. The guess stands if most of the pattern's names
-  have no such number.
+  have no such number, or if its numbers lead up to that kind's, as a site's first ads' would.
 - A pattern isn't learned if it would take a category for the ad's number. That's when, in 99% of
   its names, the commonest pattern reads a later number as the ad's, and has names of its own with
   the same earlier number. So `c104_41007_plan.png` goes with `c104_41007_1.jpg`.

@@ -120,11 +120,21 @@ fn guess_ads(group: [Pieces]) -> List<Int> {
   Set.of(column(group, guess_place(group)).filter_map(number => number.to_int())).keys().sorted()
 }
 
-// The middle ad number of the group that has the most, and so gives the best guess.
-fn find_middle_ad(alike: [List<Pieces>], similar: [List<Pieces>]) -> Int? {
+// The ad numbers of the group that has the most, and so gives the best guess.
+data UsualAds { lowest: Int, middle: Int }
+
+fn find_usual_ads(alike: [List<Pieces>], similar: [List<Pieces>]) -> UsualAds? {
   guesses = alike.map(group => guess_ads(group)) + similar.map(group => guess_ads(group))
   ads = try guesses.max_by(numbers => numbers.size)
-  ads.get(ads.size / 2)
+  UsualAds { lowest: try ads.first(), middle: ads[ads.size / 2] }
+}
+
+// Whether the group's numbers lead up to these, as those of the site's first ads would.
+fn UsualAds.come_next_after(self, group: [Pieces]) -> Bool {
+  earlier = guess_ads(group)
+  earlier.last() is some(highest)
+    and highest < @lowest
+    and earlier[earlier.size / 2] >= @lowest / ad_spread
 }
 
 // The guess stands unless that number is too short for this site. Then the ad's is the first of
@@ -170,19 +180,20 @@ fn kinds_by_size(group: [Pieces], guessed: Int, middle_ad: Int, name_count: Int)
     kinds.push(Kind { names, pattern })
   }
 
-  // The oldest ads' numbers are short too, but then most of the names have no better one.
+  // Old ads' numbers are short too, but then most of the names have no better one.
   is_overruled = placed * 2 > group.size and kinds.any(kind => ad_place(kind.pattern) != guessed)
   if is_overruled { kinds } else { none }
 }
 
 // A number in a title can vary as widely as an ad's, and a rare kind of name may show few ads. So a
 // group's own guess is checked against the site's other ads.
-fn kinds_in(take group: List<Pieces>, middle_ad: Int?, name_count: Int) -> List<Kind> {
+fn kinds_in(take group: List<Pieces>, usual: UsualAds?, name_count: Int) -> List<Kind> {
   claim every kind in result { not kind.pattern.is_given }
 
   guessed = guess_place(group)
-  if middle_ad is some(middle)
-      and kinds_by_size(group, guessed, middle, name_count) is some(kinds) {
+  if usual is some(ads)
+      and not ads.come_next_after(group)
+      and kinds_by_size(group, guessed, ads.middle, name_count) is some(kinds) {
     return kinds
   }
 
@@ -208,7 +219,7 @@ fn has_long_serials(pattern: Pattern, group: [Pieces], dropped: [List<u8>]) -> B
 // title in them. Assorted junk would make one too, so at least one has to be common.
 fn loose_patterns(
   take groups: List<List<Pieces>>,
-  middle_ad: Int?,
+  usual: UsualAds?,
   dropped: [List<u8>],
   name_count: Int,
 ) -> List<Pattern> {
@@ -217,7 +228,7 @@ fn loose_patterns(
   var learned = List<Pattern>()
   for group in take groups {
     if learned.is_empty() and group.size * 100 < name_count { break }
-    for kind in kinds_in(group, middle_ad, name_count) {
+    for kind in kinds_in(group, usual, name_count) {
       if has_long_serials(kind.pattern, kind.names, dropped) { learned.push(kind.pattern) }
     }
   }
@@ -275,13 +286,13 @@ pub fn learn(names: [List<u8>]) -> List<Pattern> {
   var rest = numbered.filter(pieces => not exact.any(pattern => pattern.fits_whole(pieces.name)))
   dropped += drop_misread(edit rest, names.size, pieces => pieces.number_count())
   similar = common_groups(rest.group_by(pieces => pieces.number_count()), names.size)
-  middle_ad = find_middle_ad(alike, similar)
-  loose = loose_patterns(similar, middle_ad, dropped, names.size)
+  usual = find_usual_ads(alike, similar)
+  loose = loose_patterns(similar, usual, dropped, names.size)
 
   var learned = List<Pattern>()
   for group in take alike {
     is_minor = group.size * 10 < names.size
-    Kind { names: own, pattern } = kinds_in(group, middle_ad, names.size)[0]
+    Kind { names: own, pattern } = kinds_in(group, usual, names.size)[0]
 
     // A pattern reads none of its own names if their ads' numbers are too large.
     if not own.any(pieces => pattern.fits_whole(pieces.name)) { continue }

@@ -315,3 +315,24 @@ test "a pattern's own names aren't categories because a wider pattern fits them 
 
   expect are_read_among([], names)
 }
+
+test "a site's first ads keep their short numbers, beside a tag of the usual ads' size" {
+  usual = List.filled_by(600, i => "ad{8000 + 1000 * i}.jpg")
+  first_ads = List.filled_by(80, i => ("{1 + 100 * i}_{300_000 + 7 * i}.jpg", 1 + 100 * i))
+  expect are_read_among(usual, first_ads)
+}
+
+test "one long number doesn't make titles look like the site's first ads" {
+  titled = List.filled_by(300, i => {
+    model = if i == 0 { 40_000 } else { 100 + i }
+    ("{word(i)}-{model}-{41_000 + i}_1.jpg", 41_000 + i)
+  })
+
+  expect are_read_among(thumbnails(), titled)
+}
+
+test "the usual kind's oldest ad isn't an earlier one" {
+  widths = List.filled_by(20, i => ("{word(i)}-1-150-{41_000 + i / 3}.png", 41_000 + i / 3))
+  oldest = List.filled_by(20, i => ("{word(i)}-1-41000_150.gif", 41_000))
+  expect are_read_among(thumbnails(), widths + oldest)
+}
