@@ -1,7 +1,23 @@
 # Notes
 
 ## Open questions
-None.
+1. **Should a guess that nothing confirms get a recommendation?** If every name is like
+   `1712300001_46000.jpg` (a time stamp first), `250515_46000_1.jpg` or `bmw-320-1007663_1.jpg`, the
+   first number is taken for the ad's. The pattern is shown, but the exit code is 0, and the scheme
+   may split ads. The survey could instead ask for `--pattern` when two numbers both vary widely.
+2. **Should a name that fits only part of a pattern be read if its number looks wrong?** Twenty like
+   `800x600_41007_1.jpg`, among 30,000 like `41007_1.jpg`, are too few to learn from. They're read
+   as ad 800, away from their ads, and the report says that every name fits. They could be listed as
+   misfits instead.
+3. **Should other/ grow in the projection?** No new misfits are projected. So with 9,000 among
+   39,000 names, a scheme is recommended, though twice as many would overfill other/.
+4. **Should a scheme be recommended when most names fit no pattern?** Of 9,000 names that start with
+   a hash, 181 weren't recognized as such, and a scheme was recommended for those alone.
+5. **Should a new range of numbers count before it has 5% of the names?** If a site has just jumped
+   from 54,699 to 9,000,000 and now counts in tens, its new ads are strays, and "last digit" can be
+   recommended, though they'll all go in 0/. The report could at least say how many strays it saw.
+6. **Should `--arrivals` have a maximum?** A billion take about 20 seconds, and the time grows in
+   proportion, so a few extra zeros look like a hang.
 
 ## Rules that must always hold
 1. Every scheme gives each name exactly one destination.
