@@ -439,3 +439,133 @@ test "one odd name for the newest ad doesn't spoil the dates' projection" with s
     expect not row(output, "date, by day").contains("overfull")
   })
 }
+
+test "a time stamp that may have been taken for the ad gets a warning" with scenarios {
+  names = List.filled_by(6, i => "{1_712_300_001 + 41 * i}_{46_000 + i / 2}.jpg")
+  with_photos(names, () => {
+    ran = run_command("photos")
+    expect ran.exit_code == 0 and ran.stderr == ""
+    expect ran.stdout == """
+      Examined 6 names.
+
+      names  pattern       what varies (#)
+          6  \{ad}_\{n}.jpg  1712300###_4600#.jpg
+
+      Every name fits a pattern.
+
+      Later means after 6 more pictures, for about 6 ads.
+      Their numbers rise by 1 from 1712300206.
+
+      Schemes use the ad's number or date. A folder is overfull above 10,000 files.
+                                empty  fullest  empty  fullest  most new
+      scheme           folders    now      now  later    later    in one  verdict
+      first digit           10      9        6      9       12         6  fits, but lopsided
+      first 2 digits       100     99        6     99       12         6  fits, but lopsided
+      digit 8               10      7        3      7        7         6  fits, but lopsided
+      digits 8 to 9        100     94        1     93        4         3  fits, but lopsided
+      last digit            10      4        1      0        2         1  fits, but lopsided
+      last 2 digits        100     94        1     88        1         1  fits, but lopsided
+      remainder by 16       16     10        1      6        2         1  fits, but lopsided
+      remainder by 31       31     25        1     20        2         1  fits, but lopsided
+      remainder by 64       64     58        1     53        2         1  fits, but lopsided
+      remainder by 97       97     91        1     85        1         1  fits, but lopsided
+
+      Recommended: last digit
+        Now: 10 folders, 4 empty. The fullest is 1/, with 1 file.
+        Later: 10 folders, 0 empty. The fullest is 1/, with 2 files.
+        For example, 1712300124_46001.jpg goes in 4/.
+
+      Warning: \{ad}_\{n}.jpg is a guess, and \{n}_\{ad}.jpg may be right. Settle it with --pattern.
+
+      """
+  })
+}
+
+test "a given pattern settles which number is the ad's" with scenarios {
+  names = List.filled_by(6, i => "{1_712_300_001 + 41 * i}_{46_000 + i / 2}.jpg")
+  with_photos(names, () => {
+    ran = run_command(`photos --pattern {n}_{ad}.jpg`)
+    expect ran.exit_code == 0 and ran.stderr == ""
+    expect ran.stdout == """
+      Examined 6 names.
+
+      names  pattern       what varies (#)
+          6  \{n}_\{ad}.jpg  1712300###_4600#.jpg
+
+      Every name fits a pattern.
+
+      Later means after 6 more pictures, for about 3 ads.
+      Their numbers rise by 1 from 46002.
+
+      Schemes use the ad's number or date. A folder is overfull above 10,000 files.
+                                empty  fullest  empty  fullest  most new
+      scheme           folders    now      now  later    later    in one  verdict
+      first digit           10      9        6      9       12         6  fits, but lopsided
+      first 2 digits       100     99        6     99       12         6  fits, but lopsided
+      last digit            10      7        2      4        2         2  fits, but lopsided
+      last 2 digits        100     97        2     94        2         2  fits, but lopsided
+      remainder by 16       16     13        2     10        2         2  fits, but lopsided
+      remainder by 31       31     28        2     25        2         2  fits, but lopsided
+      remainder by 64       64     61        2     58        2         2  fits, but lopsided
+      remainder by 97       97     94        2     91        2         2  fits, but lopsided
+
+      Recommended: last digit
+        Now: 10 folders, 7 empty. The fullest is 0/, with 2 files.
+        Later: 10 folders, 4 empty. The fullest is 0/, with 2 files.
+        For example, 1712300124_46001.jpg goes in 1/.
+
+      """
+  })
+}
+
+test "a number is no rival if it's constant, long in only half, or in a hash" with scenarios {
+  names: List<Text> = [
+    "s20000_41007_9997_ab12345c0.jpg", "s20000_41007_9998_ab12346c1.jpg",
+    "s20000_41008_9999_ab12347c2.jpg", "s20000_41008_10000_ab12348c3.jpg",
+    "s20000_41009_10001_ab12349c4.jpg", "s20000_41009_10002_ab12350c5.jpg",
+  ]
+  with_photos(names, () => {
+    ran = run_command("photos")
+    expect ran.exit_code == 0 and ran.stderr == ""
+    expect ran.stdout == """
+      Examined 6 names.
+
+      names  pattern                      what varies (#)
+          6  s\{n}_\{ad}_\{n}_ab\{n}c\{n}.jpg  s20000_4100#_#####_ab123##c#.jpg
+
+      Every name fits a pattern.
+
+      Later means after 6 more pictures, for about 3 ads.
+      Their numbers rise by 1 from 41009.
+
+      Schemes use the ad's number or date. A folder is overfull above 10,000 files.
+                                empty  fullest  empty  fullest  most new
+      scheme           folders    now      now  later    later    in one  verdict
+      first digit           10      9        6      9       12         6  fits, but lopsided
+      first 2 digits       100     99        6     99       12         6  fits, but lopsided
+      last digit            10      7        2      4        2         2  fits, but lopsided
+      last 2 digits        100     97        2     94        2         2  fits, but lopsided
+      remainder by 16       16     13        2     10        2         2  fits, but lopsided
+      remainder by 31       31     28        2     25        2         2  fits, but lopsided
+      remainder by 64       64     61        2     58        2         2  fits, but lopsided
+      remainder by 97       97     94        2     91        2         2  fits, but lopsided
+
+      Recommended: last digit
+        Now: 10 folders, 7 empty. The fullest is 7/, with 2 files.
+        Later: 10 folders, 4 empty. The fullest is 0/, with 2 files.
+        For example, s20000_41008_9999_ab12347c2.jpg goes in 8/.
+
+      """
+  })
+}
+
+test "a model's number that may have been taken for the ad gets a warning" with scenarios {
+  with_photos(List.filled_by(90, i => "bmw-{300 + i % 40}-{1_007_600 + i}_1.jpg"), () => {
+    expect run_command("photos").stdout.ends_with("""
+      /.
+
+      Warning: bmw-\{ad}-\{n}_\{n}.jpg is a guess, and bmw-\{n}-\{ad}_\{n}.jpg may be right. Settle it with --pattern.
+
+      """)
+  })
+}
