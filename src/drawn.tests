@@ -18,7 +18,11 @@ pub table Part | text: Str {
 // The name ends with a number, so that it has one.
 pub fn name_of(parts: [Part]) -> Text { parts.map(part => part.text).join("") + "5" }
 
-pub data Number { value: Int?, is_past_hash: Bool }
+pub data Number { digits: List<u8>, value: Int?, is_past_hash: Bool }
+
+pub fn Number.significant_digits(self) -> List<u8> { @digits[@digits.skip(0, "0")..] }
+
+pub fn Number.is_long(self) -> Bool { @significant_digits().size >= 5 and not @is_past_hash }
 
 // The longest runs of the bytes that `belongs` accepts.
 fn runs(text: [u8], belongs: fn(u8) -> Bool) -> List<List<u8>> {
@@ -39,7 +43,7 @@ pub fn numbers_in(name: [u8]) -> List<Number> {
       is_past_hash = true
     }
 
-    for number in numbers { found.push(Number { value: number.to_int(), is_past_hash }) }
+    for digits in numbers { found.push(Number { digits, value: digits.to_int(), is_past_hash }) }
   }
 
   found
