@@ -1,10 +1,6 @@
 # Notes
 
 ## Open questions
-1. **Should a guess that nothing confirms get a recommendation?** If every name is like
-   `1712300001_46000.jpg` (a time stamp first), `250515_46000_1.jpg` or `bmw-320-1007663_1.jpg`, the
-   first number is taken for the ad's. The pattern is shown, but the exit code is 0, and the scheme
-   may split ads. The survey could instead ask for `--pattern` when two numbers both vary widely.
 2. **Should a name that fits only part of a pattern be read if its number looks wrong?** Twenty like
    `800x600_41007_1.jpg`, among 30,000 like `41007_1.jpg`, are too few to learn from. They're read
    as ad 800, away from their ads, and the report says that every name fits. They could be listed as
@@ -62,6 +58,7 @@
 - The same number is the same ad in every pattern, and leading zeros don't count. A number with too
   few digits for a scheme is padded with zeros in front. A name whose ad number needs over 63 bits
   fits no pattern.
+- Leading zeros don't make a rival's numbers differ either, and a number of over 63 bits is long.
 - Names that fit no pattern go in other/, as do, under a date scheme, those with no date from 1970
   to 2069. The limit applies to other/ too. The report shows the five misfits that sort first.
 - The limit counts files and not subfolders. A scheme by digits or remainder with over 1,000 folders

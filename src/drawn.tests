@@ -43,7 +43,9 @@ pub fn numbers_in(name: [u8]) -> List<Number> {
       is_past_hash = true
     }
 
-    for digits in numbers { found.push(Number { digits, value: digits.to_int(), is_past_hash }) }
+    for digits in numbers {
+      found.push(Number { digits, value: digits.to_int(), is_past_hash })
+    }
   }
 
   found

@@ -38,6 +38,8 @@ fn Pieces.number(self, place: Int) -> List<u8> { @name[@cuts[2 * place + 1]..@cu
 // Whether the number at this place is inside or after a hash.
 fn Pieces.is_past_hash(self, place: Int) -> Bool { hashes.begins_by(@name, @cuts[2 * place + 1]) }
 
+fn Pieces.is_long(self, place: Int) -> Bool { patterns.is_long(@name, @cuts[2 * place + 1]) }
+
 fn Pieces.has_hash(self) -> Bool { hashes.begins_by(@name, @name.size - 1) }
 
 // The name with a 0 in place of each number.
@@ -307,9 +309,13 @@ pub fn learn(names: [List<u8>]) -> List<Pattern> {
   learned
 }
 
+fn whole_fits(pattern: Pattern, names: [List<u8>]) -> List<Pieces> {
+  names.filter(name => pattern.fits_whole(name)).map(name => cut_up(name))
+}
+
 // Shows the names that fit all of the pattern, with a # for each digit that varies among them.
 pub fn varying_positions(pattern: Pattern, names: [List<u8>]) -> Text {
-  group = names.filter(name => pattern.fits_whole(name)).map(name => cut_up(name))
+  group = whole_fits(pattern, names)
   if group.is_empty() { return "" }
   var mask = ""
   for place, field in pattern.fields {
@@ -317,4 +323,33 @@ pub fn varying_positions(pattern: Pattern, names: [List<u8>]) -> Text {
   }
 
   mask + pattern.ending.text()
+}
+
+// Leading zeros don't count. The numbers are compared as digits, since they may not fit in an Int.
+fn is_same_number(first: [u8], second: [u8]) -> Bool {
+  first[first.skip(0, "0")..] == second[second.skip(0, "0")..]
+}
+
+// Whether the number at this place could be the ad's: it varies, and it's mostly long.
+fn is_rival(group: [Pieces], place: Int) -> Bool {
+  group.count(pieces => pieces.is_long(place)) * 2 > group.size
+    and not group.all(pieces => is_same_number(pieces.number(place), group[0].number(place)))
+}
+
+// The pattern with its {ad} and its first rival {n} swapped, if it's a guess and has a rival.
+pub fn rival_pattern(pattern: Pattern, names: [List<u8>]) -> Pattern? {
+  claim if pattern.is_given { result is none }
+
+  if pattern.is_given { return none }
+  group = whole_fits(pattern, names)
+  for place, field in pattern.fields {
+    if field.role is :n and is_rival(group, place) {
+      var fields = copy pattern.fields
+      fields[ad_place(pattern)].role = :n
+      fields[place].role = :ad
+      return Pattern { ..pattern, fields }
+    }
+  }
+
+  none
 }

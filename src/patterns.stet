@@ -8,6 +8,7 @@ import ./hashes
 import ./pictures { Picture, Serial }
 
 const digits = ascii_set("0123456789")
+const lowest_long = 10_000
 
 // What a number means. `n` is any number that the survey has no use for.
 pub type Role = ad | n | date | year | month | day
@@ -38,6 +39,14 @@ pub fn gap_end(name: [u8], at: Int) -> Int { at + name[at..].find_in_or_end(digi
 
 // Where the number that starts at `at` ends.
 pub fn number_end(name: [u8], at: Int) -> Int { name.skip(at, digits) }
+
+// Whether the number that starts at `at` is 10,000 or more, and isn't inside or after a hash.
+pub fn is_long(name: [u8], at: Int) -> Bool {
+  require name[at].is_digit()
+
+  is_short = name[at..number_end(name, at)].to_int() is some(value) and value < lowest_long
+  not is_short and not hashes.begins_by(name, at)
+}
 
 fn short_value(number: [u8]) -> Int { number.to_int() else panic("a few digits fit in an Int") }
 

@@ -5,7 +5,7 @@ import unicode
 import ./advice { Advice, Outcome }
 import ./arrivals { Arrivals }
 import ./census { Census }
-import ./patterns
+import ./patterns { Pattern }
 import ./schemes { Scheme }
 import ./survey { Survey }
 import ./tallies { Spread }
@@ -126,13 +126,31 @@ fn conclusion(found: Survey) -> Text {
 const date_warning =
   "Warning: the ads' numbers don't rise with their dates, so don't rely on the later figures.\n"
 
+fn rival_warning(guess: Pattern, rival: Pattern) -> Text {
+  doubt = printf.replace_control_chars("{guess.text()} is a guess, and {rival.text()} may be right")
+  "Warning: {doubt}. Settle it with --pattern.\n"
+}
+
+// One line for each doubt.
+fn warnings(found: Survey) -> Text {
+  claim if found.is_out_of_date_order { result.starts_with(date_warning) }
+
+  var text = ""
+  if found.is_out_of_date_order { text.add(date_warning) }
+  for index, pattern in found.census.patterns {
+    if found.rivals[index] is some(rival) { text.add(rival_warning(pattern, rival)) }
+  }
+
+  text
+}
+
 pub fn write(found: Survey) -> Text {
-  // Unless the folder is empty, the report ends with its conclusion and any warning.
+  // Unless the folder is empty, the report ends with its conclusion and any warnings.
   claim if found.census.examined > 0 {
-    if found.is_out_of_date_order {
-      result.ends_with("\n{conclusion(found)}\n{date_warning}")
-    } else {
+    if warnings(found).is_empty() {
       result.ends_with("\n{conclusion(found)}")
+    } else {
+      result.ends_with("\n{conclusion(found)}\n{warnings(found)}")
     }
   }
 
@@ -143,6 +161,7 @@ pub fn write(found: Survey) -> Text {
   }
 
   sections.push(conclusion(found))
-  if found.is_out_of_date_order { sections.push(date_warning) }
+  doubts = warnings(found)
+  if not doubts.is_empty() { sections.push(doubts) }
   sections.join("\n")
 }

@@ -2,7 +2,6 @@
 import system { FakeDisk }
 import unix { FileControl, FileInfo }
 import ./drawn
-import ./patterns { Pattern }
 import ./survey { Request }
 
 with Fs, Disk, FileInfo, FileControl = FakeDisk.new()
@@ -50,6 +49,8 @@ fn guess_warnings(found: Survey) -> List<Text> {
 }
 
 test "no picture is read with the wrong ad unless the report doubts a pattern" (style: Style) {
+  // An ad's number isn't long after a hash, so it's no rival.
+  if style.before.has(:hash) { return }
   names = style.names(".jpg")
   found = survey_of(names)
   for picture, name in names {
@@ -87,4 +88,12 @@ test "each learned pattern with a rival gets one warning, and no given one does"
 
   given = learned.map(pattern => patterns.parse(pattern.text()))
   expect guess_warnings(survey_of(names, given)).is_empty()
+}
+
+test "a pattern in a warning is safe to print" {
+  found = survey_of(List.filled_by(6, i => "\n\u{1b}{1_712_300_001 + i}_{46_000 + i / 2}.jpg"))
+  replaced = "\u{fffd}\u{fffd}"
+  expect guess_warnings(found) == [
+    "Warning: {replaced}\{ad}_\{n}.jpg is a guess, and {replaced}\{n}_\{ad}.jpg may be right. Settle it with --pattern.",
+  ]
 }

@@ -23,8 +23,9 @@ pub data Request {
 
 pub type Survey {
   pub readonly census: Census,
-  pub readonly masks: List<Text>,   // which positions vary, for each of the census's patterns
-  pub readonly example: List<u8>?,  // a name that fits a pattern
+  pub readonly masks: List<Text>,       // which positions vary, for each of the census's patterns
+  pub readonly rivals: List<Pattern?>,  // another way to read each of them, if it's in doubt
+  pub readonly example: List<u8>?,      // a name that fits a pattern
   pub readonly subfolders: Int,
   pub readonly is_out_of_date_order: Bool,
   pub readonly advice: Advice?,  // none if no ad was found
@@ -128,6 +129,7 @@ pub fn run(path: Path, request: Request) -> Survey {
   names = sample.sorted()
   known = if request.given.is_empty() { learning.learn(names) } else { request.given }
   masks = known.map(pattern => learning.varying_positions(pattern, names))
+  rivals = known.map(pattern => learning.rival_pattern(pattern, names))
   fitting = names.filter(name => patterns.read_name(known, name) is not none)
   sampled = fitting.filter_map(name => patterns.read_name(known, name)?.1)
   digit_mask = positions.digit_mask(sampled.map(picture => concat(["{picture.serial}"])))
@@ -143,6 +145,7 @@ pub fn run(path: Path, request: Request) -> Survey {
   Survey {
     census,
     masks,
+    rivals,
     example: fitting.get(fitting.size / 2),
     subfolders,
     is_out_of_date_order: numbering.is_out_of_date_order(sampled),
