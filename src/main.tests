@@ -569,3 +569,91 @@ test "a model's number that may have been taken for the ad gets a warning" with 
       """)
   })
 }
+
+test "a picture's size isn't read as its ad" with scenarios {
+  names: List<Text> = [
+    "41007_1.jpg", "41007_2.jpg", "41008_1.jpg", "41008_2.jpg", "41009_1.jpg", "41009_2.jpg",
+    "41008_IMG_20250101.jpg", "800x600_41007_1.jpg",
+  ]
+  with_photos(names, () => {
+    ran = run_command("photos")
+    expect ran.exit_code == 0 and ran.stderr == ""
+    expect ran.stdout == """
+      Examined 8 names.
+
+      names  pattern       what varies (#)
+          7  \{ad}_\{n}.jpg  4100#_#.jpg
+
+      1 name fits no pattern:
+        800x600_41007_1.jpg
+
+      Later means after 7 more pictures, for about 3 ads.
+      Their numbers rise by 1 from 41009.
+
+      Schemes use the ad's number or date. A folder is overfull above 10,000 files.
+                                empty  fullest  empty  fullest  most new
+      scheme           folders    now      now  later    later    in one  verdict
+      first digit           10      9        7      9       14         7  fits, but lopsided
+      first 2 digits       100     99        7     99       14         7  fits, but lopsided
+      last digit            10      7        3      4        3         3  fits, but lopsided
+      last 2 digits        100     97        3     94        3         3  fits, but lopsided
+      remainder by 16       16     13        3     10        3         3  fits, but lopsided
+      remainder by 31       31     28        3     25        3         3  fits, but lopsided
+      remainder by 64       64     61        3     58        3         3  fits, but lopsided
+      remainder by 97       97     94        3     91        3         3  fits, but lopsided
+
+      Recommended: last digit
+        Now: 10 folders, 7 empty. The fullest is 8/, with 3 files.
+        Later: 10 folders, 4 empty. The fullest is 2/, with 3 files.
+        For example, 41008_2.jpg goes in 8/.
+        Names that fit no pattern go in other/.
+
+      """
+  })
+}
+
+test "a partial match doesn't fit if its ad's number is short and a later one is long"
+    with scenarios {
+  names: List<Text> = [
+    "9997_41007.jpg", "9998x9999.jpg", "9999_cfcd208495d5.jpg", "10000x41007.jpg", "9999x10000.jpg",
+    "Thumbs.db", "index.html", "logo.png",
+  ]
+  with_photos(names, () => {
+    ran = run_command(`photos --pattern {ad}_{n}.jpg`)
+    expect ran.exit_code == 0 and ran.stderr == ""
+    expect ran.stdout == """
+      Examined 8 names.
+
+      names  pattern       what varies (#)
+          4  \{ad}_\{n}.jpg  9997_41007.jpg
+
+      4 names fit no pattern:
+        9999x10000.jpg
+        Thumbs.db
+        index.html
+        logo.png
+
+      Later means after 4 more pictures, for about 4 ads.
+      Their numbers rise by 1 from 10000.
+
+      Schemes use the ad's number or date. A folder is overfull above 10,000 files.
+                                empty  fullest  empty  fullest  most new
+      scheme           folders    now      now  later    later    in one  verdict
+      first digit           10      8        4      8        5         4  fits, but lopsided
+      first 2 digits       100     98        4     98        5         4  fits, but lopsided
+      last digit            10      6        4      2        4         1  fits
+      last 2 digits        100     96        4     92        4         1  fits, but lopsided
+      remainder by 16       16     12        4      8        4         1  fits, but lopsided
+      remainder by 31       31     27        4     23        4         1  fits, but lopsided
+      remainder by 64       64     60        4     56        4         1  fits, but lopsided
+      remainder by 97       97     93        4     89        4         1  fits, but lopsided
+
+      Recommended: last digit
+        Now: 10 folders, 6 empty. The fullest is other/, with 4 files.
+        Later: 10 folders, 2 empty. The fullest is other/, with 4 files.
+        For example, 9998x9999.jpg goes in 8/.
+        Names that fit no pattern go in other/.
+
+      """
+  })
+}
