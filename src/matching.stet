@@ -72,3 +72,24 @@ pub spec fn Pattern.ad_number(self, name: [u8]) -> Int? {
   number = try parsed_int(number_at(name, @ad_place()))
   if number < 1 << 63 { number } else { none }
 }
+
+spec fn is_long_at(name: [u8], start: Int) -> Bool {
+  0 <= start < name.size
+    and (start == 0 or not name[start - 1].is_digit())
+    and name[start].is_digit()
+    and parsed_int(name[start..run_end(name, start, true)]) is some(value)
+    and value >= 10_000
+    and not hashes.is_in_or_after(name, start)
+}
+
+spec fn has_long_from(name: [u8], from: Int) -> Bool {
+  any start in from..name.size { is_long_at(name, start) }
+}
+
+// Whether the name matches only part of the pattern, and has a likelier ad's number further on.
+spec fn Pattern.is_doubtful(self, name: [u8]) -> Bool {
+  not @matches_whole(name)
+    and @ad_number(name) is some(serial)
+    and serial < 10_000
+    and has_long_from(name, gap_start(name, @ad_place() + 1))
+}

@@ -149,6 +149,9 @@ pub fn read_name(patterns: [Pattern], name: [u8]) -> (Int, Picture)? {
       and patterns[index].fit(name)?.picture == picture
   }
 
+  // A partial match never takes a short number for the ad's when a long one follows.
+  claim if result is some((index, _)) { not patterns[index].is_doubtful(name) }
+
   // The first that fits the whole name wins.
   claim every at, pattern in patterns {
     if pattern.matches_whole(name) and pattern.ad_number(name) is not none {
