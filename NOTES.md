@@ -1,10 +1,6 @@
 # Notes
 
 ## Open questions
-2. **Should a name that fits only part of a pattern be read if its number looks wrong?** Twenty like
-   `800x600_41007_1.jpg`, among 30,000 like `41007_1.jpg`, are too few to learn from. They're read
-   as ad 800, away from their ads, and the report says that every name fits. They could be listed as
-   misfits instead.
 3. **Should other/ grow in the projection?** No new misfits are projected. So with 9,000 among
    39,000 names, a scheme is recommended, though twice as many would overfill other/.
 4. **Should a scheme be recommended when most names fit no pattern?** Of 9,000 names that start with
@@ -53,8 +49,11 @@
 - If the guess at an ad's number falls inside or after a hash, that name doesn't count toward any
   pattern, and an earlier number in it isn't tried instead. Many such names, as with UUIDs, can keep
   a loose pattern that they look like from being learned.
-- A name fits a pattern if it matches as far as the ad's number, whatever follows, unless rule 7
-  forbids it. What varies is shown for the names that fit all of it, and ignores strays of up to 1%.
+- A name fits a pattern if it matches as far as the ad's number, whatever follows, unless rule 7 or
+  README.md's rule for partial matches forbids it. What varies is shown for the names that fit all
+  of it, and ignores strays of up to 1%.
+- The rule for partial matches has no say in which patterns are learned. So `c104_207_20260314.png`
+  may be a misfit, but that doesn't make its category an ad's number.
 - The same number is the same ad in every pattern, and leading zeros don't count. A number with too
   few digits for a scheme is padded with zeros in front. A name whose ad number needs over 63 bits
   fits no pattern.

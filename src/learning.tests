@@ -214,6 +214,15 @@ test "a rare kind of picture goes with its ad, and not with its category" {
   expect are_read_among(usual, ads.map(ad => (in_category(ad, "{word(ad)}.png"), ad)))
 }
 
+test "a category isn't learned as the ad's number from names that are too doubtful to read" {
+  // The ads' numbers are near the categories', so their size settles nothing.
+  usual = pictures((ad, n) => in_category(ad - 40_800, "{n}.jpg"))
+  rare = List.filled_by(20, i => in_category(200 + 2 * i, "plan_20260314.png"))
+  found = learn(as_bytes(usual + rare))
+  expect found.map(pattern => pattern.text()) == [`{n}_{ad}_{n}.jpg`]
+  expect rare.all(name => patterns.read_name(found, name) is none)
+}
+
 test "names from before there were categories keep their own pattern" {
   ads = List.filled_by(50, i => 90 + i)
   usual = pictures((ad, n) => in_category(ad, "{n}.jpg"))

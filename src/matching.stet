@@ -65,7 +65,7 @@ pub spec fn Pattern.has_ad_past_hash(self, name: [u8]) -> Bool {
   hashes.is_in_or_after(name, number_start(name, @ad_place()))
 }
 
-// The ad's number, or none if the name doesn't fit.
+// The ad's number, or none if the name doesn't match that far, or the number can't be read.
 pub spec fn Pattern.ad_number(self, name: [u8]) -> Int? {
   if not @matches_first(name, @ad_place() + 1) { return none }
   if @has_ad_past_hash(name) and not (@is_given and @matches_whole(name)) { return none }
@@ -82,8 +82,8 @@ spec fn is_long_at(name: [u8], start: Int) -> Bool {
     and not hashes.is_in_or_after(name, start)
 }
 
-spec fn has_long_from(name: [u8], from: Int) -> Bool {
-  any start in from..name.size { is_long_at(name, start) }
+spec fn has_long_after(name: [u8], at: Int) -> Bool {
+  any start in at + 1..name.size { is_long_at(name, start) }
 }
 
 // Whether the name matches only part of the pattern, and has a likelier ad's number further on.
@@ -91,5 +91,7 @@ spec fn Pattern.is_doubtful(self, name: [u8]) -> Bool {
   not @matches_whole(name)
     and @ad_number(name) is some(serial)
     and serial < 10_000
-    and has_long_from(name, gap_start(name, @ad_place() + 1))
+    and has_long_after(name, number_start(name, @ad_place()))
 }
+
+spec fn Pattern.refuses(self, name: [u8]) -> Bool { @ad_number(name) is none or @is_doubtful(name) }

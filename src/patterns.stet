@@ -31,8 +31,9 @@ pub data Field { before: Gap, role: Role }
 pub data Pattern { fields: List<Field>, ending: Gap, is_given: Bool }
   where fields.count(field => field.role is :ad) == 1
 
-// A name that fits a pattern as far as its ad's number. If it isn't whole, it differs after that.
-pub data Fit { picture: Picture, is_whole: Bool, fixed_bytes: Size }
+// A name that matches a pattern as far as its ad's number. If it isn't whole, it differs after
+// that.
+pub data Fit { picture: Picture, is_whole: Bool, fixed_bytes: Size, ad_start: Size }
 
 // Where the text that starts at `at` ends.
 pub fn gap_end(name: [u8], at: Int) -> Int { at + name[at..].find_in_or_end(digits) }
@@ -42,10 +43,24 @@ pub fn number_end(name: [u8], at: Int) -> Int { name.skip(at, digits) }
 
 // Whether the number that starts at `at` is 10,000 or more, and isn't inside or after a hash.
 pub fn is_long(name: [u8], at: Int) -> Bool {
-  require name[at].is_digit()
+  require 0 <= at < name.size and name[at].is_digit()
+  claim if at == 0 or not name[at - 1].is_digit() { result == is_long_at(name, at) }
 
   is_short = name[at..number_end(name, at)].to_int() is some(value) and value < lowest_long
   not is_short and not hashes.begins_by(name, at)
+}
+
+// Whether any number that starts after the byte at `at` is long.
+fn has_long_number_after(name: [u8], at: Size) -> Bool {
+  claim result == has_long_after(name, at)
+
+  for start in at + 1..name.size {
+    if name[start].is_digit() and not name[start - 1].is_digit() and is_long(name, start) {
+      return true
+    }
+  }
+
+  false
 }
 
 fn short_value(number: [u8]) -> Int { number.to_int() else panic("a few digits fit in an Int") }
@@ -84,9 +99,10 @@ spec fn is_before_hashes(name: [u8], serial: Int) -> Bool {
 // ad12_plan.png, still goes with the rest of its ad. But a number that's inside or after a hash
 // may match by chance, so it's read only if the user's own pattern matches the whole name.
 pub fn Pattern.fit(self, name: [u8]) -> Fit? {
-  // It reads the number at the ad's place, and refuses only the names that don't fit.
+  // It reads the number at the ad's place, and refuses only the names that don't match.
   claim result?.picture.serial == @ad_number(name)
   claim if result is some(fit) { fit.is_whole == @matches_whole(name) }
+  claim if result is some(fit) { fit.ad_start == number_start(name, @ad_place()) }
 
   claim if result is some(fit) {
     (@is_given and fit.is_whole) or is_before_hashes(name, fit.picture.serial)
@@ -129,19 +145,25 @@ pub fn Pattern.fit(self, name: [u8]) -> Fit? {
     matched == @fields.size and gap_end(name, at) == name.size and @ending.accepts(name[at..])
   picture = Picture { serial: try serial, date: time.Date.of(year, month, day) }
   if not (@is_given and is_whole) and hashes.begins_by(name, serial_start) { return none }
-  Fit { picture, is_whole, fixed_bytes }
+  Fit { picture, is_whole, fixed_bytes, ad_start: serial_start }
 }
 
 pub fn Pattern.fits_whole(self, name: [u8]) -> Bool { @fit(name) is some(fit) and fit.is_whole }
 
+// A short number with a long one after it may be a size or a model, as in 800x600_41007_1.jpg.
+fn Fit.has_likelier_ad(self, name: [u8]) -> Bool {
+  @picture.serial < lowest_long and has_long_number_after(name, @ad_start)
+}
+
 // Returns the position of the pattern that reads the name, and what it says. That's the first which
-// fits all of it, or else the one whose fixed text matches the most.
+// fits all of it. Or else, of the partial matches that aren't in doubt, it's the one whose fixed
+// text matches the most.
 pub fn read_name(patterns: [Pattern], name: [u8]) -> (Int, Picture)? {
   claim never allocates
 
   // A name is refused only if it fits none of them.
   claim if result is none {
-    every pattern in patterns { pattern.ad_number(name) is none }
+    every pattern in patterns { pattern.refuses(name) }
   }
 
   claim if result is some((index, picture)) {
@@ -168,12 +190,12 @@ pub fn read_name(patterns: [Pattern], name: [u8]) -> (Int, Picture)? {
   var most_fixed = -1
   for index, pattern in patterns {
     invariant if best is none {
-      most_fixed == -1 and every at in 0..index { patterns[at].ad_number(name) is none }
+      most_fixed == -1 and every at in 0..index { patterns[at].refuses(name) }
     }
 
     fit = pattern.fit(name) else continue
     if fit.is_whole { return (index, fit.picture) }
-    if fit.fixed_bytes > most_fixed {
+    if fit.fixed_bytes > most_fixed and not fit.has_likelier_ad(name) {
       best = (index, fit.picture)
       most_fixed = fit.fixed_bytes
     }

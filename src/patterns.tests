@@ -33,6 +33,17 @@ test "a pattern that fits the whole name wins, and then the one that matches the
   expect serial_in("500_1.png", patterns) == 500
 }
 
+test "a name that one pattern doubts may still fit another" {
+  expect serial_in("p800_41007.png", [`p{ad}.jpg`]) is none
+  expect serial_in("p800_41007.png", [`p{ad}.jpg`, `*{n}*{ad}.jpg`]) == 41_007
+}
+
+test "a number is long by its value, and not by its width" {
+  expect serial_in("7x09999.png", [`{ad}.jpg`]) == 7
+  expect serial_in("00007x10000.png", [`{ad}.jpg`]) is none
+  expect serial_in("7x9223372036854775808.png", [`{ad}.jpg`]) is none
+}
+
 test "any name can be tried" (name: List<u8>) {
   expect (serial_in(name, [`*{ad}*`]) is none) or name.any(byte => byte.is_digit())
 }
@@ -73,10 +84,14 @@ fn starred(count: Int, place: Int) -> Text {
   List.filled_by(count, at => if at == place { `*{ad}` } else { `*{n}` }).join("")
 }
 
-test "a partial match reads just the numbers that come before any hash" (parts: List<Part>) {
+test "a partial match reads a number before any hash, unless it's short and a later one is long" (
+  parts: List<Part>,
+) {
   name = drawn.name_of(parts)
-  for place, number in drawn.numbers_in(name) {
-    expected = if number.is_past_hash { none } else { number.value }
+  numbers = drawn.numbers_in(name)
+  for place, number in numbers {
+    is_doubtful = not number.is_long() and numbers[place + 1..].any(later => later.is_long())
+    expected = if number.is_past_hash or is_doubtful { none } else { number.value }
     expect serial_in(name, ["{starred(place + 1, place)}.png"]) == expected
   }
 }
