@@ -40,6 +40,10 @@ pub spec fn Census.names(self) -> List<List<u8>> { @entries.map(entry => entry.n
 // How many names fit a pattern.
 pub spec fn Census.picture_count(self) -> Int { @examined - @misfits }
 
+pub spec fn Census.has_ad_above(self, serial: Int) -> Bool {
+  any entry in @entries { entry.picture is some(picture) and picture.serial > serial }
+}
+
 pub fn Census.new(take known: List<Pattern>, tried: [Scheme]) -> Census {
   claim result.examined == 0 and result.tallies.size == tried.size
   claim result.patterns == old known

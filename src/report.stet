@@ -154,6 +154,11 @@ pub fn write(found: Survey) -> Text {
     }
   }
 
+  // If the projection starts below an ad number that was counted, the report says so.
+  claim if found.advice?.coming.newest is some(newest) and found.census.has_ad_above(newest) {
+    result.contains("Warning: the later figures ignore ad numbers above {newest}, as in ")
+  }
+
   if found.census.examined == 0 { return "{heading(found)}There's nothing to divide.\n" }
   var sections: List<Text> = [heading(found), pattern_table(found), misfit_list(found.census)]
   if found.advice is some(advice) {
