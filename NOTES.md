@@ -5,9 +5,6 @@
    39,000 names, a scheme is recommended, though twice as many would overfill other/.
 4. **Should a scheme be recommended when most names fit no pattern?** Of 9,000 names that start with
    a hash, 181 weren't recognized as such, and a scheme was recommended for those alone.
-5. **Should a new range of numbers count before it has 5% of the names?** If a site has just jumped
-   from 54,699 to 9,000,000 and now counts in tens, its new ads are strays, and "last digit" can be
-   recommended, though they'll all go in 0/. The report could at least say how many strays it saw.
 6. **Should `--arrivals` have a maximum?** A billion take about 20 seconds, and the time grows in
    proportion, so a few extra zeros look like a hang.
 
@@ -20,6 +17,7 @@
 6. The survey never changes my folder.
 7. Unless my own pattern matches the whole name, an ad's number is never read from inside or after a
    hash. README.md says what a hash is.
+8. If the projection starts below an ad number that was counted, the report says so.
 
 ## Other rules
 - The advertisement is one decimal serial number in the name, which the survey guesses and shows, and
@@ -71,6 +69,7 @@
 - The last day is the latest among the newest 25 ads, leaving out a few that are over a week ahead of
   the rest. If half of those ads have no date, new ones are projected to have none.
 - Numbers far above the rest are strays, and not the newest, if they're in under 5% of the names.
+  So are numbers that are off the usual step. With no projection, there's no warning about them.
 - A scheme is lopsided if its fullest folder will have over 1.5 times the average.
 - Of the schemes that fit, the best isn't lopsided, then spreads new pictures over several folders,
   then has the fewest folders, then isn't a prefix, and then has the smallest fullest folder.

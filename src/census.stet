@@ -1,11 +1,14 @@
 // Counts the names as they stream past. Every count in the report comes from one Census, so they
 // agree with each other however the folder changes.
 import ./patterns { Pattern }
-import ./pictures { Picture }
+import ./pictures { Picture, Serial }
 import ./schemes { Scheme }
 import ./tallies { Tally }
 
 const max_misfit_examples = 5
+
+// Room for a name on most file systems. A longer one just makes its list grow.
+const name_room = 255
 
 // A name that was examined, and what it was taken to say. Only proofs keep these.
 pub data Entry { name: List<u8>, picture: Picture? }
@@ -16,6 +19,8 @@ pub type Census {
   pub readonly pattern_counts: List<Int>,
   pub readonly misfits: Int,  // names that fit no pattern
   pub readonly misfit_examples: List<List<u8>>,
+  pub readonly highest_ad: Serial?,
+  pub readonly highest_name: List<u8>,  // the first in order of those with that number
   pub readonly tallies: List<Tally>,
   pub readonly entries: ProofOnly<List<Entry>>,
 }
@@ -34,6 +39,14 @@ pub type Census {
   claim every tally in @tallies { tally.counts.sum() == @examined }
   claim @pattern_counts.sum() + @misfits == @examined
   claim @misfit_examples.size <= max_misfit_examples
+  claim every entry in @entries {
+    if entry.picture is some(picture) { @highest_ad is some(highest) and picture.serial <= highest }
+  }
+  claim if @highest_ad is some(highest) {
+    any entry in @entries {
+      entry.name == @highest_name and entry.picture?.serial == highest
+    }
+  }
 
 pub spec fn Census.names(self) -> List<List<u8>> { @entries.map(entry => entry.name) }
 
@@ -50,12 +63,16 @@ pub fn Census.new(take known: List<Pattern>, tried: [Scheme]) -> Census {
   claim every at, tally in result.tallies { tally.scheme == tried[at] }
 
   pattern_counts = List.filled(known.size, 0)
+  var highest_name = List<u8>()
+  highest_name.reserve(name_room)
   Census {
     patterns: known,
     examined: 0,
     pattern_counts,
     misfits: 0,
     misfit_examples: [],
+    highest_ad: none,
+    highest_name,
     tallies: tried.map(scheme => Tally(scheme)),
     entries: proof_only([]),
   }
@@ -86,8 +103,15 @@ pub fn Census.add(edit self, name: [u8]) -> ignorable Picture? {
   picture = reading.map(((_, found)) => found)
   @entries = proof_only(@entries + [Entry { name, picture }])
   for edit tally in @tallies { tally.add(picture) }
-  if reading is some((index, _)) {
+  if reading is some((index, found)) {
     @pattern_counts[index] += 1
+    if @highest_ad is not some(highest)
+        or found.serial > highest
+        or (found.serial == highest and name.less(@highest_name)) {
+      @highest_ad = found.serial
+      @highest_name.clear()
+      @highest_name.extend(name)
+    }
   } else {
     @misfits += 1
     keep_example(edit @misfit_examples, name)

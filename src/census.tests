@@ -11,12 +11,14 @@ fn Name.bytes(self) -> List<u8> {
   }
 }
 
-fn Name.last_digit(self) -> Int? {
+fn Name.serial(self) -> Int? {
   match self {
-    :picture(serial, _) | :thumb(serial) => Int(serial) % 10
+    :picture(serial, _) | :thumb(serial) => Int(serial)
     :odd(_) => none
   }
 }
+
+fn Name.last_digit(self) -> Int? { (try @serial()) % 10 }
 
 test "the counts match those from a plain list of the names" (names: List<Name>) {
   known: List<Pattern> = [patterns.parse(`ad{ad}_{n}.jpg`), patterns.parse(`thumb{ad}.png`)]
@@ -29,6 +31,9 @@ test "the counts match those from a plain list of the names" (names: List<Name>)
   expect census.pattern_counts[1] == names.count(name => name is :thumb(_))
   expect census.misfit_examples == odd.first_items(5)
   expect census.tallies[0].counts == [odd.size] + by_digit
+
+  ranked = names.filter_map(name => (-(try name.serial()), name.bytes())).sorted()
+  expect census.highest_ad.map(serial => (-serial, census.highest_name)) == ranked.first()
 }
 
 test "counting a name that fits takes no memory at all" {

@@ -131,14 +131,27 @@ fn rival_warning(guess: Pattern, rival: Pattern) -> Text {
   "Warning: {doubt}. Settle it with --pattern.\n"
 }
 
+fn ignored_warning(newest: Int, name: [u8]) -> Text {
+  "Warning: the later figures ignore ad numbers above {newest}, as in {printable(name)}.\n"
+}
+
 // One line for each doubt.
 fn warnings(found: Survey) -> Text {
   claim if found.is_out_of_date_order { result.starts_with(date_warning) }
+  claim if found.advice?.coming.newest is some(newest) and found.census.has_ad_above(newest) {
+    result.ends_with(ignored_warning(newest, found.census.highest_name))
+  }
 
   var text = ""
   if found.is_out_of_date_order { text.add(date_warning) }
   for index, pattern in found.census.patterns {
     if found.rivals[index] is some(rival) { text.add(rival_warning(pattern, rival)) }
+  }
+
+  if found.advice?.coming.newest is some(newest)
+      and found.census.highest_ad is some(highest)
+      and highest > newest {
+    text.add(ignored_warning(newest, found.census.highest_name))
   }
 
   text

@@ -97,3 +97,21 @@ test "a pattern in a warning is safe to print" {
     "Warning: {replaced}\{ad}_\{n}.jpg is a guess, and {replaced}\{n}_\{ad}.jpg may be right. Settle it with --pattern.",
   ]
 }
+
+test "warnings come in order after one blank line, with or without a recommendation" {
+  restarting = List.filled_by(600, i => "202603{10 + i / 150}_{100 + i % 150}_{50_000 + i % 2}.jpg")
+  stamped = List.filled_by(6, i => "a{100 + i}_{60_000 + i}_{70_000 + i}.png")
+  for name in restarting + stamped + ["a9000000\n"] { Fs.files["photos/{name}"] = [] }
+  limit = each(1, 10_000)
+  text = write(survey.run("photos", Request { given: [], limit, arrival_count: none }))
+  expect text.contains("\nRecommended: ") == (limit > 1)
+  expect text.ends_with("""
+    .
+
+    Warning: the ads' numbers don't rise with their dates, so don't rely on the later figures.
+    Warning: \{date}_\{ad}_\{n}.jpg is a guess, and \{date}_\{n}_\{ad}.jpg may be right. Settle it with --pattern.
+    Warning: a\{ad}_\{n}_\{n}.png is a guess, and a\{n}_\{ad}_\{n}.png may be right. Settle it with --pattern.
+    Warning: the later figures ignore ad numbers above 249, as in a9000000\u{fffd}.
+
+    """)
+}

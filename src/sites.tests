@@ -254,3 +254,19 @@ test "the report has the model's figures, verdicts and choice" (site: Site, limi
     expect text.contains("\nNo scheme is recommended") and not text.contains("Recommended")
   }
 }
+
+test "strays get one warning, which shows the highest" (site: Site) {
+  newest = site.start + (site.ads - 1) * site.step
+  var above = List<(Int, Text)>()
+  for at, file in site.files() {
+    if file.serial is some(serial) and serial > newest {
+      above.push((-serial, site.name(file, at)))
+    }
+  }
+
+  text = report.write(site.survey(limit: 100))
+  expect text.count("the later figures ignore") == min(above.size, 1)
+  if above.sorted().first() is some((_, name)) {
+    expect text.ends_with("ad numbers above {newest}, as in {name}.\n")
+  }
+}
