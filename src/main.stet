@@ -42,6 +42,11 @@ fn main() -> u8 {
       == if not io.write_stdout returned _ { 3 } else if surveyed.chosen() is none { 1 } else { 0 }
   }
 
+  // It never exits with 0 when most names fit no pattern.
+  claim every survey.run returned surveyed {
+    if result == 0 { surveyed.census.misfits <= surveyed.census.picture_count() }
+  }
+
   claim if survey.run returned _ { io.write_stdout.calls.size == 1 }
 
   options = cli.read<Options>("foldersplit") catch e { return cli.report(e) }

@@ -107,6 +107,11 @@ fn conclusion(found: Survey) -> Text {
     result.starts_with("No scheme is recommended")
   }
 
+  // No scheme is recommended when most names fit no pattern.
+  claim if found.census.misfits > found.census.picture_count() {
+    result.starts_with("No scheme is recommended")
+  }
+
   claim if result == no_ad_found { found.census.picture_count() == 0 }
 
   advice = found.advice else {
