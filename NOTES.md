@@ -3,8 +3,6 @@
 ## Open questions
 3. **Should other/ grow in the projection?** No new misfits are projected. So with 9,000 among
    39,000 names, a scheme is recommended, though twice as many would overfill other/.
-4. **Should a scheme be recommended when most names fit no pattern?** Of 9,000 names that start with
-   a hash, 181 weren't recognized as such, and a scheme was recommended for those alone.
 6. **Should `--arrivals` have a maximum?** A billion take about 20 seconds, and the time grows in
    proportion, so a few extra zeros look like a hang.
 
@@ -18,6 +16,7 @@
 7. Unless my own pattern matches the whole name, an ad's number is never read from inside or after a
    hash. README.md says what a hash is.
 8. If the projection starts below an ad number that was counted, the report says so.
+9. No scheme is recommended when most names fit no pattern.
 
 ## Other rules
 - The advertisement is one decimal serial number in the name, which the survey guesses and shows, and

@@ -57,6 +57,8 @@ pub spec fn Census.has_ad_above(self, serial: Int) -> Bool {
   any entry in @entries { entry.picture is some(picture) and picture.serial > serial }
 }
 
+pub fn Census.is_mostly_misfits(self) -> Bool { @misfits * 2 > @examined }
+
 pub fn Census.new(take known: List<Pattern>, tried: [Scheme]) -> Census {
   claim result.examined == 0 and result.tallies.size == tried.size
   claim result.patterns == old known

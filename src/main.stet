@@ -67,5 +67,5 @@ fn main() -> u8 {
     return io.report(3, "foldersplit: output was lost: {e}")
   }
 
-  if found.advice is some(advice) and advice.best is not none { 0 } else { 1 }
+  if found.advice?.best is none or found.census.is_mostly_misfits() { 1 } else { 0 }
 }

@@ -738,3 +738,12 @@ test "no scheme is recommended when most names fit no pattern" with scenarios {
       """
   })
 }
+
+test "a folder that misfits would overfill is told so, even if they're most of its names"
+    with scenarios {
+  with_photos(["ad101.jpg", "ad102.jpg", "ad103.jpg", "a", "b", "c", "d"], () => {
+    expect run_command("photos --limit 3").stdout.contains("would overfill other/")
+    expect run_command("photos --limit 4 --arrivals 500000").stdout.contains("each overfills")
+    expect run_command("photos --limit 4").stdout.contains("most names fit no pattern")
+  })
+}

@@ -119,7 +119,14 @@ fn conclusion(found: Survey) -> Text {
     return "No scheme is recommended, since too few names fit a pattern to project from. Try --pattern.\n"
   }
 
-  if advice.best is some(best) { return recommendation(found, advice.outcomes[best]) }
+  if advice.best is some(best) {
+    if found.census.is_mostly_misfits() {
+      return "No scheme is recommended, since most names fit no pattern. Try --pattern.\n"
+    }
+
+    return recommendation(found, advice.outcomes[best])
+  }
+
   if found.census.misfits > advice.limit {
     return "No scheme is recommended, since the names that fit no pattern would overfill other/.\n"
       + "Clear them out, describe them with --pattern, or raise --limit.\n"

@@ -14,7 +14,7 @@ type AdCount = Int where 52 <= it <= 120  // Two strays are under 5% of those th
 type PictureCount = Int where 1 <= it <= 4
 type Deleted = List<u8> where it.size <= 12
 type Strays = List<u8> where it.size <= 2
-type MisfitCount = Int where 0 <= it <= 30
+type MisfitCount = Int where 0 <= it <= 200
 type NewAdCount = Int where 1 <= it <= 300
 type LastDay = Int where 400 <= it <= 36_524  // the last of 2069, so new dates can run past it
 type AdsPerDay = Int where 1 <= it <= 40
@@ -76,7 +76,7 @@ fn Site.new_files(self) -> List<File> {
 
 fn Site.name(self, file: File, at: Int) -> Text {
   serial = file.serial else {
-    return if at % 2 == 0 { "c4ca4238a0b9_{at}.jpg" } else { "x".repeat(1 + at % 30) }
+    return if at % 2 == 0 { "c4ca4238a0b9_{at}.jpg" } else { "x".repeat(1 + at % 200) }
   }
 
   date = file.date else return "ad{serial}_{at % @per_ad}.jpg"
@@ -245,7 +245,10 @@ test "the report has the model's figures, verdicts and choice" (site: Site, limi
   rows = found.census.tallies.map(tally => row_of(tally.scheme, files, new_files, limit))
   for row in rows { expect lines.has(row.words()) }
 
-  if best_of(rows) is some(best) {
+  is_mostly_misfits = site.misfits > files.size - site.misfits
+  expect text.contains("most names fit no pattern")
+    == (is_mostly_misfits and best_of(rows) is not none)
+  if best_of(rows) is some(best) and not is_mostly_misfits {
     expect text.count("Recommended") == 1
     expect text.contains(
       "\nRecommended: {best.scheme.title()}\n  Now: {best.now.words()}\n  Later: {best.later.words()}\n"

@@ -37,7 +37,9 @@ pub type Survey {
       and every at, outcome in judged.outcomes { identical(outcome.tally, @census.tallies[at]) }
   }
 
+// The best scheme is chosen only if at least half of the names fit a pattern.
 pub spec fn Survey.chosen(self) -> Outcome? {
+  if @census.misfits > @census.picture_count() { return none }
   judged = try @advice
   judged.outcomes[try judged.best]
 }

@@ -65,17 +65,18 @@ def fill(style, indexes):
             os.link(source, path)
 
 
-def measure(*command):
+def measure(*command, exit_code=0):
     """Returns what the command prints, and its peak memory in kilobytes."""
     # A child's peak starts at its parent's, so Python is too large to be the parent.
-    ran = subprocess.run(["/usr/bin/time", "-f", "%M", *command], capture_output=True, text=True)
-    assert ran.returncode == 0, ran.stdout + ran.stderr
+    ran = subprocess.run(["/usr/bin/time", "-qf", "%M", *command], capture_output=True, text=True)
+    assert ran.returncode == exit_code, ran.stdout + ran.stderr
     return ran.stdout, int(ran.stderr)
 
 
 def survey(style, *options):
     began = time.monotonic()
-    report, memory = measure(os.environ["PROGRAM"], style.__name__, *options)
+    exit_code = 1 if style is mostly_misfits else 0
+    report, memory = measure(os.environ["PROGRAM"], style.__name__, *options, exit_code=exit_code)
     took = time.monotonic() - began
     print(f"{style.__name__}: {report.splitlines()[0]} {took:.1f} s, {memory} kB")
     return report, memory
@@ -138,6 +139,7 @@ shutil.rmtree("hashed")
 
 report = check_memory(mostly_misfits, eighth_with_same_sample)
 assert number(report, r"([\d,]+) names fit no pattern") > SIZE * 0.6
+assert "No scheme is recommended, since most names fit no pattern." in report
 shutil.rmtree("mostly_misfits")
 
 check_memory(plain, every_eighth)
