@@ -18,9 +18,13 @@ from xxh import xxh64
 SIZE = int(sys.argv[1]) if len(sys.argv) > 1 else 600_000
 LIMIT = 10_000
 
-# Two runs differ by up to about 100 kB. This is under half a byte for each name that's added, and
-# less still at a larger size.
+# Two runs on one core differ by up to about 80 kB. This is under half a byte for each name that's
+# added, and less still at a larger size.
 MAX_GROWTH_KB = 250
+
+# Linux counts a process's pages on each core, and adds them to its total only in batches. So the
+# peak of one that moves between cores can read several hundred kB low.
+ON_ONE_CORE = ["taskset", "-c", str(max(os.sched_getaffinity(0)))]
 
 
 def serial(index):
@@ -68,7 +72,8 @@ def fill(style, indexes):
 def measure(*command, exit_code=0):
     """Returns what the command prints, and its peak memory in kilobytes."""
     # A child's peak starts at its parent's, so Python is too large to be the parent.
-    ran = subprocess.run(["/usr/bin/time", "-qf", "%M", *command], capture_output=True, text=True)
+    timed = [*ON_ONE_CORE, "/usr/bin/time", "-qf", "%M", *command]
+    ran = subprocess.run(timed, capture_output=True, text=True)
     assert ran.returncode == exit_code, ran.stdout + ran.stderr
     return ran.stdout, int(ran.stderr)
 
