@@ -1,10 +1,7 @@
 # Notes
 
 ## Open questions
-3. **Should other/ grow in the projection?** No new misfits are projected. So with 9,000 among
-   39,000 names, a scheme is recommended, though twice as many would overfill other/.
-6. **Should `--arrivals` have a maximum?** A billion take about 20 seconds, and the time grows in
-   proportion, so a few extra zeros look like a hang.
+None.
 
 ## Rules that must always hold
 1. Every scheme gives each name exactly one destination.
@@ -64,7 +61,7 @@
   last. One "may split an ad" unless each folder's ad numbers are all above the earlier folders'.
 - New ads take every number after the newest, in the site's usual step, or in a multiple of it that
   the newest 25 ads all keep to. They have today's average number of pictures, and come at the pace
-  of the last 28 days. No file is projected to be deleted.
+  of the last 28 days. No file is projected to be deleted, and no new name to be a misfit.
 - The last day is the latest among the newest 25 ads, leaving out a few that are over a week ahead of
   the rest. If half of those ads have no date, new ones are projected to have none.
 - Numbers far above the rest are strays, and not the newest, if they're in under 5% of the names.

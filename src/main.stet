@@ -5,12 +5,15 @@ import ./patterns
 import ./report
 import ./survey
 
+// Projecting this many takes about 20 seconds, so a few more zeros would look like a hang.
+type ArrivalCount = Int where 1 <= it <= 1_000_000_000
+
 // Compares ways of dividing an overcrowded folder into subfolders. It changes nothing.
 data Options {
   folder: cli.File,
   limit: arrivals.Count = 10_000,  // the most files that one folder should hold
   // plan for N new pictures, and not as many as there are now
-  arrivals: arrivals.Count?,
+  arrivals: ArrivalCount?,
   pattern: List<Text>,  // read names by this pattern, such as ad{ad}_{n}.jpg, and learn none
 }
 

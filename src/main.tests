@@ -747,3 +747,10 @@ test "a folder that misfits would overfill is told so, even if they're most of i
     expect run_command("photos --limit 4").stdout.contains("most names fit no pattern")
   })
 }
+
+test "more than a billion arrivals is a wrong option" with scenarios {
+  with_photos(List.filled_by(6, i => "{41_007 + i / 2}_{1 + i % 2}.jpg"), () => {
+    ran = run_command("photos --arrivals 1000000001")
+    expect ran.exit_code == 2 and ran.stdout == "" and ran.stderr.contains("arrivals")
+  })
+}

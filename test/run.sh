@@ -30,6 +30,12 @@ ls -lR --full-time photos | diff before -
 expect_exit 1 "$PROGRAM" photos --limit 1
 expect_text out 'No scheme is recommended'
 
+# The most arrivals that are allowed. With many pictures to an ad, there are few ads to project.
+mkdir album
+for place in $(seq 100); do touch "album/ad1001_$place.jpg" "album/ad1002_$place.jpg"; done
+expect_exit 0 "$PROGRAM" album --arrivals 1000000000 --limit 20000
+expect_text out 'after 1,000,000,000 more pictures, for about 10,000,000 ads'
+
 expect_exit 2 "$PROGRAM" missing
 expect_text err 'no such file or folder'
 
