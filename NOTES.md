@@ -22,7 +22,8 @@ None.
 - The projection looks ahead until `--arrivals` more pictures have come, which by default is as many
   as there are now.
 - The projection assumes that the ads' numbers rise. If the names' dates show otherwise, as when
-  numbers start again each day, the report ends with a warning.
+  numbers start again each day, the report warns of it.
+- If the second reading finds no names, the report has no warnings.
 - Dates are those written in the names. A file's time can't be worked out from its name, so the site
   couldn't find a picture by it.
 - Subfolders are skipped. Every other entry is a name, including hidden files and links. On a file
@@ -46,6 +47,7 @@ None.
 - A name fits a pattern if it matches as far as the ad's number, whatever follows, unless rule 7 or
   README.md's rule for partial matches forbids it. What varies is shown for the names that fit all
   of it, and ignores strays of up to 1%.
+- A name that fits no pattern has no ad, so rule 3 doesn't keep it with any other.
 - The rule for partial matches has no say in which patterns are learned. So `c104_207_20260314.png`
   may be a misfit, but that doesn't make its category an ad's number.
 - The same number is the same ad in every pattern, and leading zeros don't count. A number with too

@@ -5,7 +5,7 @@ import ./patterns
 import ./report
 import ./survey
 
-// Projecting this many takes about 20 seconds, so a few more zeros would look like a hang.
+// Projecting takes time for each new ad, so a few extra zeros would look like a hang.
 type ArrivalCount = Int where 1 <= it <= 1_000_000_000
 
 // Compares ways of dividing an overcrowded folder into subfolders. It changes nothing.
