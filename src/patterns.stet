@@ -98,6 +98,8 @@ spec fn is_before_hashes(name: [u8], serial: Int) -> Bool {
 // Whatever follows the ad's number may differ from the pattern, so that an unusual picture, such as
 // ad12_plan.png, still goes with the rest of its ad. But a number that's inside or after a hash
 // may match by chance, so it's read only if the user's own pattern matches the whole name.
+// `read_name` may still refuse a partial match. That isn't done here, since learning needs to see
+// which number a pattern would read.
 pub fn Pattern.fit(self, name: [u8]) -> Fit? {
   // It reads the number at the ad's place, and refuses only the names that don't match.
   claim result?.picture.serial == @ad_number(name)
