@@ -8,12 +8,15 @@ None.
 2. Each scheme's bucket counts add up to the names examined, even while files come and go.
 3. The recommended scheme never separates an advertisement's pictures.
 4. A scheme that sends all new arrivals into one overfull bucket is never recommended.
-5. Memory use doesn't grow with the number of files.
-6. The survey never changes my folder.
+5. Memory use doesn't grow with the number of files, whether it surveys, lists moves or checks.
+6. The program itself never changes my folder.
 7. Unless my own pattern matches the whole name, an ad's number is never read from inside or after a
    hash. README.md says what a hash is.
 8. If the projection starts below an ad number that was counted, the report says so.
 9. No scheme is recommended when most names fit no pattern.
+10. An unedited plan sends each name to the folder that its survey counted it in, whatever else the
+    folder holds by then.
+11. No plan is made without a recommendation, or while a pattern has a rival.
 
 ## Other rules
 - The advertisement is one decimal serial number in the name, which the survey guesses and shows, and
@@ -27,9 +30,10 @@ None.
 - Dates are those written in the names. A file's time can't be worked out from its name, so the site
   couldn't find a picture by it.
 - Subfolders are skipped. Every other entry is a name, including hidden files and links. On a file
-  system that doesn't list entries' kinds, subfolders count as names too.
-- The folder is read twice, and every count comes from the second reading. A name that comes or goes
-  during it may or may not be counted. If a reading fails, there's no report.
+  system that doesn't list entries' kinds, the survey counts subfolders as names too. `--moves` and
+  `--check` look each entry up there, so they never take a subfolder for a name.
+- A survey reads the folder twice, and every count comes from the second reading. A name that comes
+  or goes during it may or may not be counted. If a reading fails, there's no report.
 - A pattern is learned if at least three names, and about one in 1,000, follow it. At most 32
   exact patterns are learned, the commonest first. Those are for names that differ only in their
   numbers, and the other names may make loose patterns, with a `*`.
@@ -71,3 +75,14 @@ None.
 - A scheme is lopsided if its fullest folder will have over 1.5 times the average.
 - Of the schemes that fit, the best isn't lopsided, then spreads new pictures over several folders,
   then has the fewest folders, then isn't a prefix, and then has the smallest fullest folder.
+- With `--plan`, the report is output too. If it's lost, there's no plan, and the exit code is 3.
+- The line about a pattern in doubt is added whenever one has a rival, even with no recommendation.
+- A plan has no blank lines or comments. It's malformed if it has a byte that should have been
+  escaped, or an escape with capitals. Any other byte of a pattern's text may be escaped, but a digit
+  is refused either way. A plan that can't be read is reported at line 1.
+- `--moves` or `--check` can't be given twice, or with an option that's set to its default.
+- If the folder can't be read to its end, `--moves` exits with 2, after the lines so far.
+- On standard input, only a newline ends a name, so a carriage return is part of it. Empty lines count
+  toward a line's number. Each answer is written before more input is awaited.
+- For `--check`, a link is a name, even one to a folder. A subfolder that's replaced by a file or a
+  link meanwhile has vanished. A name that's moved meanwhile may be counted twice, or not at all.
