@@ -754,3 +754,54 @@ test "more than a billion arrivals is a wrong option" with scenarios {
     expect ran.exit_code == 2 and ran.stdout == "" and ran.stderr.contains("arrivals")
   })
 }
+
+test "--plan prints the scheme and the patterns, and the usual report on standard error"
+    with scenarios {
+  pictures = List.filled_by(40, i => "ad{410_000 + i / 2 * 10}_{1 + i % 2}.jpg")
+  odd = List.filled_by(6, i => "café*{410_000 + i * 10}.png")
+  with_photos(pictures + odd + ["Thumbs.db"], () => {
+    expect run_command("photos --limit 10 --plan") == CommandResult {
+      stdout: """
+        foldersplit plan 1
+        scheme remainder by 31
+        learned ad\{ad}_\{n}.jpg
+        learned caf\\xc3\\xa9\\x2a\{ad}.png
+
+        """,
+      stderr: run_command("photos --limit 10").stdout,
+    }
+  })
+}
+
+const doubt_line = "No plan is made while a pattern is in doubt.\n"
+
+test "no plan is made until a rival is settled" with scenarios {
+  with_photos(List.filled_by(20, i => "{1_712_300_000 + i * 41}_{46_000 + i / 2}.jpg"), () => {
+    for command in ["photos", "photos --limit 1"] {
+      expect run_command("{command} --plan")
+        == CommandResult { exit_code: 1, stderr: run_command(command).stdout + doubt_line }
+    }
+
+    settled = run_command(`photos --plan --pattern {n}_{ad}.jpg --pattern '*{ad}.png'`)
+    expect settled.exit_code == 0 and settled.stderr.contains("Recommended")
+    expect settled.stdout
+      == "foldersplit plan 1\nscheme last digit\ngiven \{n}_\{ad}.jpg\ngiven *\{ad}.png\n"
+  })
+}
+
+test "no plan is made without a recommendation" with scenarios {
+  with_photos(["ad101.jpg", "ad102.jpg", "ad103.jpg", "old/a", "a", "b", "c", "d"], () => {
+    for command in ["photos", "photos --limit 1", "photos/old"] {
+      expect run_command("{command} --plan")
+        == CommandResult { exit_code: 1, stderr: run_command(command).stdout }
+    }
+  })
+}
+
+test "other warnings don't stop a plan" with scenarios {
+  with_photos(ad_pictures() + ["ad9000010_1.jpg"], () => {
+    ran = run_command("photos --plan")
+    expect ran.exit_code == 0 and ran.stdout.starts_with("foldersplit plan 1\n")
+    expect ran.stderr.contains("Warning: the later figures ignore")
+  })
+}

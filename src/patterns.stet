@@ -79,12 +79,14 @@ fn Gap.accepts(self, text: [u8]) -> Bool {
   }
 }
 
-pub fn Gap.text(self) -> Text {
+fn Gap.text_with(self, write_literal: fn([u8]) -> Text) -> Text {
   match self {
-    :fixed(bytes) => system.decode_file_name(bytes)
+    :fixed(bytes) => write_literal(bytes)
     :any_text => "*"
   }
 }
+
+pub fn Gap.text(self) -> Text { @text_with(bytes => system.decode_file_name(bytes)) }
 
 // Whether the name has this number in it, and not as the tail of another, before any hash begins.
 spec fn is_before_hashes(name: [u8], serial: Int) -> Bool {
@@ -206,9 +208,12 @@ pub fn read_name(patterns: [Pattern], name: [u8]) -> (Int, Picture)? {
   best
 }
 
-pub fn Pattern.text(self) -> Text {
-  @fields.map(field => "{field.before.text()}\{{field.role.name}}").join("") + @ending.text()
+pub fn Pattern.text_with(self, write_literal: fn([u8]) -> Text) -> Text {
+  @fields.map(field => "{field.before.text_with(write_literal)}\{{field.role.name}}").join("")
+    + @ending.text_with(write_literal)
 }
+
+pub fn Pattern.text(self) -> Text { @text_with(bytes => system.decode_file_name(bytes)) }
 
 pub table BadPattern | message: Str {
   unknown_field      | "it has a field that isn't ad, n, date, year, month or day"

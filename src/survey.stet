@@ -44,6 +44,8 @@ pub spec fn Survey.chosen(self) -> Outcome? {
   judged.outcomes[try judged.best]
 }
 
+pub fn Survey.has_rival(self) -> Bool { @rivals.any(rival => rival is not none) }
+
 // The harms that the chosen scheme never does, in terms of the names and not of the tallies.
 pub proof fn chosen_scheme_is_safe(found: Survey) {
   // It never separates two names with the same ad number.

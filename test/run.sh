@@ -42,5 +42,10 @@ expect_text err 'no such file or folder'
 expect_exit 3 sh -c '"$PROGRAM" photos > /dev/full'
 expect_text err 'output was lost'
 
+expect_exit 3 sh -c '"$PROGRAM" photos --plan > /dev/full'
+expect_text err 'output was lost'
+expect_exit 3 sh -c '"$PROGRAM" photos --plan 2> /dev/full'
+test ! -s out
+
 expect_exit 0 "$PROGRAM" --help
 expect_text out usage
