@@ -222,23 +222,25 @@ pub table BadPattern | message: Str {
   touching_fields    | "its fields need text between them"
   not_one_ad         | "it needs exactly one \{ad}"
   broken_date        | "its date has to be one \{date}, or one each of \{year}, \{month} and \{day}"
+  bad_escape         | "a backslash, a lone } or a byte that isn't printable ASCII needs an escape, like \\x5c"
 }
 
-fn parse_gap(text: Str) -> Gap {
+fn parse_gap(text: Str, read_literal: fn(Str) -> List<u8>?) -> Gap {
   if text == "*" { return :any_text }
   if text.has('*') { fail BadPattern.partial_star }
-  if text.find_in(digits) is not none { fail BadPattern.digit }
-  :fixed(system.raw_name_bytes(text))
+  bytes = read_literal(text) else fail BadPattern.bad_escape
+  if bytes.find_in(digits) is not none { fail BadPattern.digit }
+  :fixed(bytes)
 }
 
-// Reads a pattern that the user gave, in the form that `Pattern.text` writes.
-pub fn parse(text: Str) -> Pattern {
+// Reads a pattern in the form that `Pattern.text_with` writes.
+pub fn parse_with(text: Str, is_given: Bool, read_literal: fn(Str) -> List<u8>?) -> Pattern {
   var fields = List<Field>(), rest = text
   while rest.cut('{') is (before, some(opened)) {
     (word, some(after)) = opened.cut('}') else fail BadPattern.unknown_field
     role = Role.from_name(word) else fail BadPattern.unknown_field
     if before.is_empty() and not fields.is_empty() { fail BadPattern.touching_fields }
-    fields.push(Field { before: parse_gap(before), role })
+    fields.push(Field { before: parse_gap(before, read_literal), role })
     rest = after
   }
 
@@ -248,5 +250,10 @@ pub fn parse(text: Str) -> Pattern {
     fail BadPattern.broken_date
   }
 
-  Pattern { fields, ending: parse_gap(rest), is_given: true }
+  Pattern { fields, ending: parse_gap(rest, read_literal), is_given }
+}
+
+// Reads a pattern that the user gave, in the form that `Pattern.text` writes.
+pub fn parse(text: Str) -> Pattern {
+  parse_with(text, is_given: true, literal => system.raw_name_bytes(literal))
 }

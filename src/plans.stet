@@ -22,11 +22,60 @@ pub fn of_survey(found: Survey) -> Plan? {
 }
 
 pub fn write(plan: Plan) -> Text {
+  claim read(result) returns read_back and read_back == plan
+
   var text = "{first_line}\nscheme {plan.scheme.title()}\n"
   for pattern in plan.patterns {
     kind = if pattern.is_given { "given" } else { "learned" }
     text.add("{kind} {pattern.text_with(literal => escapes.escape(literal, plain_in_pattern))}\n")
   }
 
+  // A plan that read back differently would send pictures where the site can't find them.
+  read_back = read(text) catch e { panic("line {e.number} of a new plan is malformed") }
+  if read_back != plan { panic("a new plan reads back differently") }
   text
+}
+
+pub data BadLine { number: Int, problem: Text }
+
+// The line with this number, counting from 1. The last piece is what follows the last newline.
+fn line_at(pieces: [List<u8>], number: Int) -> Text {
+  piece = pieces[number - 1]
+  if number == pieces.size {
+    problem = if piece.is_empty() { "it's missing" } else { "it doesn't end with a newline" }
+    fail BadLine { number, problem }
+  }
+
+  // No line may have a byte outside ASCII, so whatever replaces one is refused too.
+  piece.utf8_lossy()
+}
+
+fn read_pattern(line: Str, number: Int) -> Pattern {
+  (kind, rest) = line.cut(' ')
+  if kind is not "learned" | "given" {
+    fail BadLine { number, problem: "it has to begin with learned or given" }
+  }
+
+  patterns.parse_with(
+    rest else "",
+    kind == "given",
+    literal => escapes.unescape(literal, plain_in_pattern),
+  ) catch e {
+    fail BadLine { number, problem: e.message }
+  }
+}
+
+// Fails at the first line that's bad or missing.
+pub fn read(bytes: [u8]) -> Plan {
+  pieces: List<List<u8>> = bytes.split('\n').map(piece => copy piece)
+  if line_at(pieces, 1) != first_line {
+    fail BadLine { number: 1, problem: "it has to be {first_line}" }
+  }
+
+  scheme = schemes.from_title(line_at(pieces, 2).strip_prefix("scheme ") else "")
+    else fail BadLine { number: 2, problem: "it has to be scheme, and a title from the table" }
+  line_count = pieces.size - if bytes.ends_with("\n") { 1 } else { 0 }
+  var known = List<Pattern>()
+  for number in 3..=max(line_count, 3) { known.push(read_pattern(line_at(pieces, number), number)) }
+  Plan { scheme, patterns: known }
 }

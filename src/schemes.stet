@@ -143,6 +143,22 @@ pub fn Scheme.title(self) -> Text {
 // Powers of two are the usual choice. Primes stay even when numbers rise in steps, such as by 10.
 const divisors: List<Divisor> = [16, 31, 64, 97, 256, 499, 997, 4096, 9973, 32_749, 99_991]
 
+// Every scheme that `candidates` can give.
+pub fn all() -> List<Scheme> {
+  var found = List<Scheme>()
+  for width in 1..=5 {
+    for skip in 0..=max_skip { found.push(:prefix(skip, width)) }
+    found.push(:suffix(width))
+  }
+
+  for divisor in divisors { found.push(:remainder(divisor)) }
+  for period in Period.all { found.push(:date(period)) }
+  found
+}
+
+// Only a title that a table could show is known.
+pub fn from_title(title: Str) -> Scheme? { all().first_where(scheme => scheme.title() == title) }
+
 // The schemes worth trying on about this many names. Their ads' numbers have these digits, with a #
 // for each that varies.
 pub fn candidates(digit_mask: Str, name_count: Int, has_dates: Bool) -> List<Scheme> {

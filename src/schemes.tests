@@ -55,3 +55,19 @@ test "prefixes start where the digits vary, and no scheme has far more folders t
     "remainder by 16", "remainder by 31", "remainder by 64", "remainder by 97",
   ]
 }
+
+test "each scheme that a table could show is found by its title" {
+  mask = "1".repeat(each(0..=19)).pad_end(19, '#')
+  for scheme in candidates(mask, 1_000_000, has_dates: true) {
+    expect from_title(scheme.title()) == scheme
+  }
+}
+
+test "no other scheme has a title that's known" {
+  masks = List.filled_by(20, fixed => "1".repeat(fixed).pad_end(19, '#'))
+  shown = masks.flat_map(mask => candidates(mask, 1_000_000, has_dates: true))
+  expect all().all(scheme => shown.has(scheme))
+
+  title = each("", "digit 1", "digits 1 to 2", "last 1 digits", "last 6 digits", "remainder by 7")
+  expect from_title(title) is none
+}
