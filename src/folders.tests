@@ -1,3 +1,4 @@
+import file_details
 import system { FakeDisk }
 import unix { FileControl }
 
@@ -45,4 +46,20 @@ test "a failure partway isn't taken for the end of the folder" {
   expect listing.next_batch(folder)?.size == 1
   FileInfo.read_names.answer_next(:failed(:denied))
   expect listing.next_batch(folder) fails io.Error { reason: :denied, .. }
+}
+
+test "an entry of unknown kind is looked up, without following a link" {
+  Fs.files["photos/a.jpg"] = []
+  Fs.files["photos/02/b.jpg"] = []
+  file_details.make_symlink("02", "photos/link")
+  folder = io.Folder.open_to_read("photos")
+  names: List<Text> = ["a.jpg", "02", "gone", "link"]
+  FileInfo.read_names.answer_next(:ok(names.map(name => unix.Entry {
+    name: name.bytes,
+    kind: :unknown,
+  })))
+
+  var listing = Listing()
+  expect listing.next_contents(folder)
+    == Contents { names: ["a.jpg".bytes, "link".bytes], subfolders: ["02".bytes] }
 }

@@ -1,7 +1,9 @@
 import cli
 import io
-import unix { Stderr }
+import system
 import ./arrivals
+import ./moves
+import ./output
 import ./patterns
 import ./plans
 import ./report
@@ -10,28 +12,63 @@ import ./survey { Survey }
 // Projecting takes time for each new ad, so a few extra zeros would look like a hang.
 type ArrivalCount = Int where 1 <= it <= 1_000_000_000
 
+const default_limit = 10_000
+
 // Compares ways of dividing an overcrowded folder into subfolders. It changes nothing.
 data Options {
   folder: cli.File,
-  limit: arrivals.Count = 10_000,  // the most files that one folder should hold
+  limit: arrivals.Count?,  // the most files that one folder should hold (10000 by default)
   // plan for N new pictures, and not as many as there are now
   arrivals: ArrivalCount?,
   pattern: List<Text>,  // read names by this pattern, such as ad{ad}_{n}.jpg, and learn none
   plan: Bool,           // print the recommendation as a plan, and the report on standard error
+  moves: cli.File?,     // list each name's folder under this plan
 }
 
-Options is cli.Cli { folder as "FOLDER", pattern as "--pattern PATTERN" }
+Options is cli.Cli {
+  folder as "FOLDER", pattern as "--pattern PATTERN", moves as "--moves PLAN"
+}
 
-fn report_lost(cause: io.Error) -> u8 { io.report(3, "foldersplit: output was lost: {cause}") }
+fn Options.has_survey_option(self) -> Bool {
+  @limit is not none or @arrivals is not none or not @pattern.is_empty() or @plan
+}
+
+fn refuse(problem: LogLine) -> u8 { cli.report(cli.invalid("foldersplit", problem)) }
+
+fn report_lost(lost: output.Lost) -> u8 {
+  io.report(3, "foldersplit: output was lost: {lost.cause}")
+}
 
 fn print_plan(found: Survey) -> u8 {
   doubt = if found.has_rival() { "No plan is made while a pattern is in doubt.\n" } else { "" }
-  if Stderr.write(report.write(found) + doubt) is :failed(reason) {
-    return report_lost(io.Error { path: "standard error", reason })
+  output.print_aside(report.write(found) + doubt) catch e { return report_lost(e) }
+  plan = plans.of_survey(found) else return 1
+  output.print(plans.write(plan)) catch e { return report_lost(e) }
+  0
+}
+
+fn follow_plan(options: Options, plan_path: Path) -> u8 {
+  // A survey's options may be repeated, and the last one counts. A second plan would be a mistake.
+  _ = cli.read<Options>("foldersplit", reject_repeats: true) catch e { return cli.report(e) }
+  if options.has_survey_option() { return refuse("--moves takes no other option") }
+
+  plan = plans.read(io.read(plan_path)) catch e {
+    return match e {
+      io.Error(reason) => io.report(2, "foldersplit: the plan's line 1 can't be read: {reason}")
+      plans.BadLine(bad) => io.report(
+        2,
+        "foldersplit: the plan's line {bad.number} is wrong: {system.unquoted_line(bad.problem)}",
+      )
+    }
   }
 
-  plan = plans.of_survey(found) else return 1
-  io.write_stdout(plans.write(plan)) catch e { return report_lost(e) }
+  moves.list_folder(plan, options.folder.path()) catch e {
+    return match e {
+      io.Error(reason) => io.report(2, "foldersplit: {reason}")
+      output.Lost(lost) => report_lost(lost)
+    }
+  }
+
   0
 }
 
@@ -42,7 +79,7 @@ fn main() -> u8 {
   claim before survey.run(path, asked) {
     last cli.read<Options>(_, _, _, _, _) returned typed
       and path == typed.folder.path()
-      and asked.limit == typed.limit
+      and asked.limit == (typed.limit else 10_000)
       and asked.arrival_count == typed.arrivals
       and asked.given.size == typed.pattern.size
       and every at, text in typed.pattern {
@@ -51,13 +88,15 @@ fn main() -> u8 {
   }
 
   // The report or the plan is that survey's.
-  claim before io.write_stdout(output) {
+  claim before io.write_stdout(text) {
     last cli.read<Options>(_, _, _, _, _) returned typed
-      and last survey.run returned surveyed
-      and if typed.plan {
-        plans.of_survey(surveyed) is some(plan) and output == plans.write(plan)
-      } else {
-        output == report.write(surveyed)
+      and if typed.moves is none {
+        last survey.run returned surveyed
+          and if typed.plan {
+            plans.of_survey(surveyed) is some(plan) and text == plans.write(plan)
+          } else {
+            text == report.write(surveyed)
+          }
       }
   }
 
@@ -87,11 +126,17 @@ fn main() -> u8 {
   }
 
   options = cli.read<Options>("foldersplit") catch e { return cli.report(e) }
+  if options.moves is some(file) { return follow_plan(options, file.path()) }
   given = options.pattern.map(text => patterns.parse(text)) catch e {
-    return cli.report(cli.invalid("foldersplit", "--pattern is wrong: {e.message}"))
+    return refuse("--pattern is wrong: {e.message}")
   }
 
-  request = survey.Request { given, limit: options.limit, arrival_count: options.arrivals }
+  request = survey.Request {
+    given,
+    limit: options.limit else default_limit,
+    arrival_count: options.arrivals,
+  }
+
   found = survey.run(options.folder.path(), request) catch e {
     return match e {
       io.Error(reason) => io.report(2, "foldersplit: {reason}")
@@ -101,6 +146,6 @@ fn main() -> u8 {
   }
 
   if options.plan { return print_plan(found) }
-  io.write_stdout(report.write(found)) catch e { return report_lost(e) }
+  output.print(report.write(found)) catch e { return report_lost(e) }
   if found.advice?.best is none or found.census.is_mostly_misfits() { 1 } else { 0 }
 }

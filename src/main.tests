@@ -805,3 +805,63 @@ test "other warnings don't stop a plan" with scenarios {
     expect ran.stderr.contains("Warning: the later figures ignore")
   })
 }
+
+const by_31 = "foldersplit plan 1\nscheme remainder by 31\nlearned ad\{ad}_\{n}.jpg\n"
+
+test "--moves lists each name's folder, and skips subfolders" with scenarios {
+  with_photos(["2025/04/20250430_41000_1.jpg", "other/Thumbs.db", "20250501_41001_1.jpg"], () => {
+    write_file(
+      "plan.txt",
+      "foldersplit plan 1\nscheme date, by month\nlearned \{date}_\{ad}_\{n}.jpg\n",
+    )
+    expect run_command("photos --moves plan.txt")
+      == CommandResult { stdout: "2025/05/\t20250501_41001_1.jpg\n" }
+    expect run_command("photos/2025 --moves plan.txt") == CommandResult {}
+    expect run_command("x --moves plan.txt")
+      == CommandResult { exit_code: 2, stderr: "foldersplit: \"x\": no such file or folder\n" }
+  })
+}
+
+test "a plan is kept to, whatever the folder holds by then" with scenarios {
+  with_photos(List.filled_by(60, i => "ad{411_000 + i / 3 * 10}_{1 + i % 3}.jpg"), () => {
+    write_file("plan.txt", run_command("photos --plan --limit 10").stdout)
+    before = run_command("photos --moves plan.txt").stdout
+    expect before.lines().size == 60 and before.lines().has("02/\tad411000_1.jpg")
+
+    latecomers = List.filled_by(300, i => "new{900_000 + i}.png")
+    for name in latecomers { write_file("photos/{name}", "") }
+    expected = before + latecomers.map(name => "other/\t{name}\n").join("")
+    expect run_command("photos --moves plan.txt").stdout.lines().sorted()
+      == expected.lines().sorted()
+  })
+}
+
+test "a plan that's wrong or can't be read exits with 2, before any output" with scenarios {
+  with_photos(["41007_1.jpg"], () => {
+    write_file(
+      "plan.txt",
+      "foldersplit plan 1\nscheme last digit\nlearned \{ad}_\{n}.jpg\ngiven \{n}_\{n}.jpg\n",
+    )
+    expect run_command("photos --moves plan.txt") == CommandResult {
+      exit_code: 2,
+      stderr: "foldersplit: the plan's line 4 is wrong: it needs exactly one \{ad}\n",
+    }
+
+    expect run_command("photos --moves x") == CommandResult {
+      exit_code: 2,
+      stderr: "foldersplit: the plan's line 1 can't be read: \"x\": no such file or folder\n",
+    }
+  })
+}
+
+test "--moves takes no other option" with scenarios {
+  with_photos(["ad411000_1.jpg"], () => {
+    write_file("plan.txt", by_31)
+    for other in ["--limit 10000", "--arrivals 5", `--pattern {ad}`, "--plan", "--moves plan.txt"] {
+      ran = run_command("photos --moves plan.txt {other}")
+      expect ran.exit_code == 2 and ran.stdout == "" and ran.stderr.contains("--moves")
+    }
+
+    expect run_command("photos --limit 1 --limit 5") == run_command("photos --limit 5")
+  })
+}

@@ -8,6 +8,11 @@ const first_line = "foldersplit plan 1"
 
 pub data Plan { scheme: Scheme, patterns: List<Pattern> }
 
+// The name's folder, with a slash at its end.
+pub fn Plan.folder_for(self, name: [u8]) -> Text {
+  "{@scheme.folder(@scheme.bucket(patterns.read_name(@patterns, name)?.1))}/"
+}
+
 // The survey's recommendation, unless it has none or a pattern is in doubt.
 pub fn of_survey(found: Survey) -> Plan? {
   claim (result is none)

@@ -2,6 +2,7 @@
 import system { FakeDisk }
 import time
 import unix { FileControl, FileInfo }
+import ./plans
 import ./report
 import ./schemes { Scheme }
 import ./survey { Request, Survey }
@@ -271,5 +272,23 @@ test "strays get one warning, which shows the highest" (site: Site) {
   expect text.count("the later figures ignore") == min(above.size, 1)
   if above.sorted().first() is some((_, name)) {
     expect text.ends_with("ad numbers above {newest}, as in {name}.\n")
+  }
+}
+
+test "a plan that's read back sends each name to the model's folder" (site: Site, limit: Limit) {
+  found = site.survey(limit)
+  made = plans.of_survey(found)
+  text = report.write(found)
+  expect (made is none) == (not text.contains("Recommended") or text.contains("is a guess"))
+  if made is some(plan) {
+    expect text.contains("Recommended: {plan.scheme.title()}\n")
+
+    // The owner may change the title to any other in the table.
+    for tally in found.census.tallies {
+      edited = plans.read(plans.write(plan).replace(plan.scheme.title(), tally.scheme.title()))
+      for at, file in site.files() {
+        expect edited.folder_for(site.name(file, at)) == "{folder_of(tally.scheme, file)}/"
+      }
+    }
   }
 }

@@ -47,5 +47,12 @@ expect_text err 'output was lost'
 expect_exit 3 sh -c '"$PROGRAM" photos --plan 2> /dev/full'
 test ! -s out
 
+expect_exit 0 "$PROGRAM" photos --plan
+mv out plan
+expect_exit 0 "$PROGRAM" photos --moves plan
+expect_text out "$(printf 'other/\todd\\xff')"
+expect_exit 3 sh -c '"$PROGRAM" photos --moves plan > /dev/full'
+ls -lR --full-time photos | diff before -
+
 expect_exit 0 "$PROGRAM" --help
 expect_text out usage
