@@ -14,15 +14,19 @@ type ArrivalCount = Int where 1 <= it <= 1_000_000_000
 
 const default_limit = 10_000
 
+const dash_refusal: LogLine =
+  "FOLDER: - isn't accepted in place of a file. For a file with that name, write ./-"
+
 // Compares ways of dividing an overcrowded folder into subfolders. It changes nothing.
 data Options {
-  folder: cli.File,
+  folder: cli.FileOrDash,
   limit: arrivals.Count?,  // the most files that one folder should hold (10000 by default)
   // plan for N new pictures, and not as many as there are now
   arrivals: ArrivalCount?,
   pattern: List<Text>,  // read names by this pattern, such as ad{ad}_{n}.jpg, and learn none
   plan: Bool,           // print the recommendation as a plan, and the report on standard error
-  moves: cli.File?,     // list each name's folder under this plan
+  // list each name's folder under this plan, or with - for FOLDER, those on standard input
+  moves: cli.File?,
 }
 
 Options is cli.Cli {
@@ -62,8 +66,16 @@ fn follow_plan(options: Options, plan_path: Path) -> u8 {
     }
   }
 
-  moves.list_folder(plan, options.folder.path()) catch e {
+  {
+    if options.folder.path() is some(path) {
+      moves.list_folder(plan, path)
+    } else {
+      moves.list_input(plan)
+    }
+  } catch e {
     return match e {
+      moves.BadName(bad) =>
+        io.report(2, "foldersplit: line {bad.line_number} of the input {bad.problem.message}")
       io.Error(reason) => io.report(2, "foldersplit: {reason}")
       output.Lost(lost) => report_lost(lost)
     }
@@ -78,7 +90,8 @@ fn main() -> u8 {
   // The survey is the one that the command line asks for.
   claim before survey.run(path, asked) {
     last cli.read<Options>(_, _, _, _, _) returned typed
-      and path == typed.folder.path()
+      and typed.folder.path() is some(typed_path)
+      and path == typed_path
       and asked.limit == (typed.limit else 10_000)
       and asked.arrival_count == typed.arrivals
       and asked.given.size == typed.pattern.size
@@ -127,6 +140,7 @@ fn main() -> u8 {
 
   options = cli.read<Options>("foldersplit") catch e { return cli.report(e) }
   if options.moves is some(file) { return follow_plan(options, file.path()) }
+  folder = options.folder.path() else return refuse(dash_refusal)
   given = options.pattern.map(text => patterns.parse(text)) catch e {
     return refuse("--pattern is wrong: {e.message}")
   }
@@ -137,7 +151,7 @@ fn main() -> u8 {
     arrival_count: options.arrivals,
   }
 
-  found = survey.run(options.folder.path(), request) catch e {
+  found = survey.run(folder, request) catch e {
     return match e {
       io.Error(reason) => io.report(2, "foldersplit: {reason}")
       arrivals.NumbersRunOut(_) =>

@@ -865,3 +865,102 @@ test "--moves takes no other option" with scenarios {
     expect run_command("photos --limit 1 --limit 5") == run_command("photos --limit 5")
   })
 }
+
+test "--moves answers in order for the names on standard input" with scenarios {
+  with_photos([], () => {
+    write_file(
+      "plan.txt",
+      """
+        foldersplit plan 1
+        scheme last 4 digits
+        learned \{ad}_\{n}.jpg
+        learned \{ad}a\{n}.jpg
+        given x-\{ad}b\{n}.jpg
+        learned s\\x2a\{ad}.png
+
+        """,
+    )
+    input = """
+      41007_1.jpg
+      7_1.jpg
+      41007_plan.png
+      800x600_41007_1.jpg
+      1000123a1.jpg
+      x-1000123b1.jpg
+
+      s*41009.png
+      st41009.png
+      41008_é\t\\*.jpg
+      Thumbs.db
+      """
+    expect run_command("- --moves plan.txt", input) == CommandResult {
+      stdout: """
+        10/07/\t41007_1.jpg
+        00/07/\t7_1.jpg
+        10/07/\t41007_plan.png
+        other/\t800x600_41007_1.jpg
+        other/\t1000123a1.jpg
+        01/23/\tx-1000123b1.jpg
+        10/09/\ts*41009.png
+        other/\tst41009.png
+        10/08/\t41008_\\xc3\\xa9\\x09\\x5c*.jpg
+        other/\tThumbs.db
+
+        """,
+    }
+  })
+}
+
+// What `--moves` does with this input, under the plan `by_31`.
+fn answers_for(input: [u8]) -> CommandResult {
+  write_file("plan.txt", by_31)
+  run_command("- --moves plan.txt", input)
+}
+
+test "every byte of a line but its newline is part of the name" with scenarios {
+  with_photos([], () => {
+    expect answers_for("") == CommandResult {}
+    expect answers_for("\n\n") == CommandResult {}
+    expect answers_for("\u{feff}a\r\n \n\\x41\0\n\n").stdout
+      == "other/\t\\xef\\xbb\\xbfa\\x0d\nother/\t \nother/\t\\x5cx41\\x00\n"
+  })
+}
+
+test "a line with a slash stops it, after the earlier lines' answers" with scenarios {
+  with_photos([], () => {
+    expect answers_for("a\n\nb/c\nd\n") == CommandResult {
+      exit_code: 2,
+      stdout: "other/\ta\n",
+      stderr: "foldersplit: line 3 of the input has a /\n",
+    }
+  })
+}
+
+test "a line may have 4,096 bytes and no more, with or without its newline" with scenarios {
+  with_photos([], () => {
+    longest = "x".repeat(4096)
+    for ending in ["", "\n"] {
+      expect answers_for("a\n{longest}{ending}")
+        == CommandResult { stdout: "other/\ta\nother/\t{longest}\n" }
+      for extra in [1, 2, 100_000] {
+        expect answers_for("a\n{longest}{"x".repeat(extra)}{ending}") == CommandResult {
+          exit_code: 2,
+          stdout: "other/\ta\n",
+          stderr: "foldersplit: line 2 of the input is over 4,096 bytes\n",
+        }
+      }
+    }
+  })
+}
+
+test "only --moves takes - for the folder" with scenarios {
+  with_photos([], () => {
+    for command in ["-", "- --plan"] {
+      expect run_command(command) == CommandResult {
+        exit_code: 2,
+        stderr: "foldersplit: FOLDER: - isn't accepted in place of a file. "
+          + "For a file with that name, write ./- (see --help)\n",
+      }
+    }
+  })
+}

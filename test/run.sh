@@ -54,5 +54,10 @@ expect_text out "$(printf 'other/\todd\\xff')"
 expect_exit 3 sh -c '"$PROGRAM" photos --moves plan > /dev/full'
 ls -lR --full-time photos | diff before -
 
+echo ad1001_1.jpg > names
+expect_exit 0 "$PROGRAM" --moves plan - < names
+expect_text out ad1001_1.jpg
+expect_exit 3 sh -c '"$PROGRAM" - --moves plan < names > /dev/full'
+
 expect_exit 0 "$PROGRAM" --help
 expect_text out usage
