@@ -2,10 +2,11 @@ import cli
 import io
 import system
 import ./arrivals
+import ./checks
 import ./moves
 import ./output
 import ./patterns
-import ./plans
+import ./plans { Plan }
 import ./report
 import ./survey { Survey }
 
@@ -27,10 +28,14 @@ data Options {
   plan: Bool,           // print the recommendation as a plan, and the report on standard error
   // list each name's folder under this plan, or with - for FOLDER, those on standard input
   moves: cli.File?,
+  check: cli.File?,  // check that every name, at any depth, is where this plan sends it
 }
 
 Options is cli.Cli {
-  folder as "FOLDER", pattern as "--pattern PATTERN", moves as "--moves PLAN"
+  folder as "FOLDER",
+  pattern as "--pattern PATTERN",
+  moves as "--moves PLAN",
+  check as "--check PLAN"
 }
 
 fn Options.has_survey_option(self) -> Bool {
@@ -51,10 +56,34 @@ fn print_plan(found: Survey) -> u8 {
   0
 }
 
+fn list_moves(plan: Plan, folder: Path?) -> u8 {
+  {
+    if folder is some(path) { moves.list_folder(plan, path) } else { moves.list_input(plan) }
+  } catch e {
+    return match e {
+      moves.BadName(bad) =>
+        io.report(2, "foldersplit: line {bad.line_number} of the input {bad.problem.message}")
+      io.Error(reason) => io.report(2, "foldersplit: {reason}")
+      output.Lost(lost) => report_lost(lost)
+    }
+  }
+
+  0
+}
+
+fn check_folder(plan: Plan, folder: Path) -> u8 {
+  check = checks.run(plan, folder) catch e { return io.report(2, "foldersplit: {e}") }
+  output.print(check.text()) catch e { return report_lost(e) }
+  if check.misplaced == 0 { 0 } else { 1 }
+}
+
+// Carries out --moves or --check.
 fn follow_plan(options: Options, plan_path: Path) -> u8 {
   // A survey's options may be repeated, and the last one counts. A second plan would be a mistake.
   _ = cli.read<Options>("foldersplit", reject_repeats: true) catch e { return cli.report(e) }
-  if options.has_survey_option() { return refuse("--moves takes no other option") }
+  if options.has_survey_option() or (options.moves is not none and options.check is not none) {
+    return refuse("--moves and --check take no other option")
+  }
 
   plan = plans.read(io.read(plan_path)) catch e {
     return match e {
@@ -66,22 +95,8 @@ fn follow_plan(options: Options, plan_path: Path) -> u8 {
     }
   }
 
-  {
-    if options.folder.path() is some(path) {
-      moves.list_folder(plan, path)
-    } else {
-      moves.list_input(plan)
-    }
-  } catch e {
-    return match e {
-      moves.BadName(bad) =>
-        io.report(2, "foldersplit: line {bad.line_number} of the input {bad.problem.message}")
-      io.Error(reason) => io.report(2, "foldersplit: {reason}")
-      output.Lost(lost) => report_lost(lost)
-    }
-  }
-
-  0
+  if options.moves is not none { return list_moves(plan, options.folder.path()) }
+  check_folder(plan, options.folder.path() else return refuse(dash_refusal))
 }
 
 fn main() -> u8 {
@@ -102,15 +117,14 @@ fn main() -> u8 {
 
   // The report or the plan is that survey's.
   claim before io.write_stdout(text) {
-    last cli.read<Options>(_, _, _, _, _) returned typed
-      and if typed.moves is none {
-        last survey.run returned surveyed
-          and if typed.plan {
-            plans.of_survey(surveyed) is some(plan) and text == plans.write(plan)
-          } else {
-            text == report.write(surveyed)
-          }
-      }
+    follow_plan called
+      or (last cli.read<Options>(_, _, _, _, _) returned typed
+        and last survey.run returned surveyed
+        and if typed.plan {
+          plans.of_survey(surveyed) is some(plan) and text == plans.write(plan)
+        } else {
+          text == report.write(surveyed)
+        })
   }
 
   // It exits with 0 just if a scheme was chosen, and the report was written.
@@ -138,8 +152,14 @@ fn main() -> u8 {
     last cli.read<Options>(_, _, _, _, _) returned typed and typed.plan
   }
 
+  claim before follow_plan(_, _) {
+    last cli.read<Options>(_, _, _, _, _) returned typed
+      and (typed.moves is not none or typed.check is not none)
+  }
+
   options = cli.read<Options>("foldersplit") catch e { return cli.report(e) }
   if options.moves is some(file) { return follow_plan(options, file.path()) }
+  if options.check is some(file) { return follow_plan(options, file.path()) }
   folder = options.folder.path() else return refuse(dash_refusal)
   given = options.pattern.map(text => patterns.parse(text)) catch e {
     return refuse("--pattern is wrong: {e.message}")

@@ -842,24 +842,36 @@ test "a plan that's wrong or can't be read exits with 2, before any output" with
       "plan.txt",
       "foldersplit plan 1\nscheme last digit\nlearned \{ad}_\{n}.jpg\ngiven \{n}_\{n}.jpg\n",
     )
-    expect run_command("photos --moves plan.txt") == CommandResult {
-      exit_code: 2,
-      stderr: "foldersplit: the plan's line 4 is wrong: it needs exactly one \{ad}\n",
-    }
+    for option in ["--moves", "--check"] {
+      expect run_command("photos {option} plan.txt") == CommandResult {
+        exit_code: 2,
+        stderr: "foldersplit: the plan's line 4 is wrong: it needs exactly one \{ad}\n",
+      }
 
-    expect run_command("photos --moves x") == CommandResult {
-      exit_code: 2,
-      stderr: "foldersplit: the plan's line 1 can't be read: \"x\": no such file or folder\n",
+      expect run_command("photos {option} x") == CommandResult {
+        exit_code: 2,
+        stderr: "foldersplit: the plan's line 1 can't be read: \"x\": no such file or folder\n",
+      }
     }
   })
 }
 
-test "--moves takes no other option" with scenarios {
+test "--moves and --check take no other option" with scenarios {
+  others = [
+    "--limit 10000",
+    "--arrivals 5",
+    `--pattern {ad}`,
+    "--plan",
+    "--moves plan.txt",
+    "--check plan.txt",
+  ]
   with_photos(["ad411000_1.jpg"], () => {
     write_file("plan.txt", by_31)
-    for other in ["--limit 10000", "--arrivals 5", `--pattern {ad}`, "--plan", "--moves plan.txt"] {
-      ran = run_command("photos --moves plan.txt {other}")
-      expect ran.exit_code == 2 and ran.stdout == "" and ran.stderr.contains("--moves")
+    for option in ["--moves", "--check"] {
+      for other in others {
+        ran = run_command("photos {option} plan.txt {other}")
+        expect ran.exit_code == 2 and ran.stdout == "" and ran.stderr.contains(option)
+      }
     }
 
     expect run_command("photos --limit 1 --limit 5") == run_command("photos --limit 5")
@@ -955,12 +967,57 @@ test "a line may have 4,096 bytes and no more, with or without its newline" with
 
 test "only --moves takes - for the folder" with scenarios {
   with_photos([], () => {
-    for command in ["-", "- --plan"] {
+    write_file("plan.txt", by_31)
+    for command in ["-", "- --plan", "- --check plan.txt"] {
       expect run_command(command) == CommandResult {
         exit_code: 2,
         stderr: "foldersplit: FOLDER: - isn't accepted in place of a file. "
           + "For a file with that name, write ./- (see --help)\n",
       }
     }
+  })
+}
+
+test "--check shows the first five names that are out of place" with scenarios {
+  names: List<Text> = [
+    "02/ad411000_1.jpg", "12/ad411010_1.jpg", "other/Thumbs.db", "02/old/ad411000_2.jpg",
+    "02/é.txt", "2/ad411000_3.jpg", "07/ad411000_1.jpg", "ad411010_2.jpg", "other/ad411020_1.jpg",
+    "zz.txt",
+  ]
+  with_photos(names, () => {
+    write_file("plan.txt", by_31)
+    expect run_command("photos --check plan.txt") == CommandResult {
+      exit_code: 1,
+      stdout: """
+        Checked 10 names.
+        7 names are out of place:
+          02/old/ad411000_2.jpg belongs in 02/
+          02/\\xc3\\xa9.txt belongs in other/
+          07/ad411000_1.jpg belongs in 02/
+          2/ad411000_3.jpg belongs in 02/
+          ad411010_2.jpg belongs in 12/
+          and 2 more
+
+        """,
+    }
+
+    expect run_command("photos/12 --check plan.txt") == CommandResult {
+      exit_code: 1,
+      stdout: "Checked 1 name.\n1 name is out of place:\n  ad411010_1.jpg belongs in 12/\n",
+    }
+
+    expect run_command("x --check plan.txt")
+      == CommandResult { exit_code: 2, stderr: "foldersplit: \"x\": no such file or folder\n" }
+  })
+}
+
+test "--check exits with 0 when every name is in place" with scenarios {
+  names: List<Text> = [
+    "11/15/41007_1.jpg", "11/15/41007_plan.png", "00/07/7_1.jpg", "other/.htaccess",
+  ]
+  with_photos(names, () => {
+    write_file("plan.txt", "foldersplit plan 1\nscheme remainder by 9973\ngiven \{ad}_\{n}.jpg\n")
+    expect run_command("photos --check plan.txt")
+      == CommandResult { stdout: "Checked 4 names.\nEvery name is in place.\n" }
   })
 }

@@ -52,12 +52,35 @@ mv out plan
 expect_exit 0 "$PROGRAM" photos --moves plan
 expect_text out "$(printf 'other/\todd\\xff')"
 expect_exit 3 sh -c '"$PROGRAM" photos --moves plan > /dev/full'
+expect_exit 1 "$PROGRAM" photos --check plan
+expect_text out '4 names are out of place'
+expect_exit 3 sh -c '"$PROGRAM" photos --check plan > /dev/full'
 ls -lR --full-time photos | diff before -
 
 echo ad1001_1.jpg > names
 expect_exit 0 "$PROGRAM" --moves plan - < names
 expect_text out ad1001_1.jpg
 expect_exit 3 sh -c '"$PROGRAM" - --moves plan < names > /dev/full'
+
+# A link to the folder is followed, but none inside it. The tree is deeper than a path can be long,
+# and than the limit on open files.
+mkdir deep
+ln -s deep link
+ln -s ../photos deep/photos
+python3 -c '
+import os
+os.chdir("deep")
+for level in range(3000):
+    os.mkdir("down")
+    if level % 100 == 99:
+        for side in ("left", "right"):
+            os.mkdir(side)
+            open(f"{side}/a", "w").close()
+    os.chdir("down")
+'
+expect_exit 1 sh -c 'ulimit -n 64 && "$PROGRAM" link --check plan'
+expect_text out 'Checked 61 names.'
+rm -r deep
 
 expect_exit 0 "$PROGRAM" --help
 expect_text out usage
