@@ -8,27 +8,15 @@ import hashlib
 import os
 import re
 import shutil
-import subprocess
 import sys
 import threading
 import time
 
+from crowds import MAX_GROWTH_KB, fill, measure, number, plain, serial
 from xxh import xxh64
 
 SIZE = int(sys.argv[1]) if len(sys.argv) > 1 else 600_000
 LIMIT = 10_000
-
-# Two runs on one core differ by up to about 80 kB. This is under half a byte for each name that's
-# added, and less still at a larger size.
-MAX_GROWTH_KB = 250
-
-# Linux counts a process's pages on each core, and adds them to its total only in batches. So the
-# peak of one that moves between cores can read several hundred kB low.
-ON_ONE_CORE = ["taskset", "-c", str(max(os.sched_getaffinity(0)))]
-
-
-def serial(index):
-    return 1_000_000 + index // 3 * 10
 
 
 def word(index):
@@ -37,10 +25,6 @@ def word(index):
 
 def digest(index):
     return hashlib.md5(str(index).encode()).hexdigest()[:12]
-
-
-def plain(index):
-    return f"ad{serial(index)}_{index % 3 + 1}.jpg"
 
 
 def dated(index):
@@ -58,26 +42,6 @@ def mostly_misfits(index):
     return f"{digest(index)}_{serial(index)}.jpg" if index % 3 == 1 else f"{word(index)}.tmp"
 
 
-def fill(style, indexes):
-    # Links are much quicker to make than files, but a file can only have so many.
-    for count, index in enumerate(indexes):
-        path = f"{style.__name__}/{style(index)}"
-        if count % 30_000 == 0:
-            source = path
-            open(source, "w").close()
-        else:
-            os.link(source, path)
-
-
-def measure(*command, exit_code=0):
-    """Returns what the command prints, and its peak memory in kilobytes."""
-    # A child's peak starts at its parent's, so Python is too large to be the parent.
-    timed = [*ON_ONE_CORE, "/usr/bin/time", "-qf", "%M", *command]
-    ran = subprocess.run(timed, capture_output=True, text=True)
-    assert ran.returncode == exit_code, ran.stdout + ran.stderr
-    return ran.stdout, int(ran.stderr)
-
-
 def survey(style, *options):
     began = time.monotonic()
     exit_code = 1 if style is mostly_misfits else 0
@@ -89,12 +53,6 @@ def survey(style, *options):
 
 def schemes_in(report):
     return re.findall(r"^((?:first|digit|last|remainder|date).*?)  ", report, re.MULTILINE)
-
-
-def number(report, pattern):
-    found = re.search(pattern, report)
-    assert found, f"no {pattern} in {report}"
-    return int(found[1].replace(",", ""))
 
 
 def come_and_go(worker, stop):
