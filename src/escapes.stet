@@ -11,12 +11,24 @@ pub const plain_in_pattern =
 
 // Writes each byte that isn't plain as \x and two hex digits.
 pub fn escape(bytes: [u8], plain: AsciiSet) -> Text {
+  // No name can add a line or a column, or act on a terminal.
+  claim if (every byte: u8 {
+    if plain.has(byte) { ' ' <= byte <= '~' }
+  }) {
+    every byte in result.bytes { ' ' <= byte <= '~' }
+  }
+
   var text = ""
   for byte in bytes {
     if plain.has(byte) { text.push(byte) } else { text.add("\\x{byte.hex(2)}") }
   }
 
   text
+}
+
+pub proof fn names_are_printable(name: [u8]) {
+  claim every byte in escape(name, plain_in_name).bytes { ' ' <= byte <= '~' }
+  claim every byte in escape(name, plain_in_pattern).bytes { ' ' <= byte <= '~' }
 }
 
 // It's none if an escape is broken, or a byte that needs one has none.

@@ -49,6 +49,10 @@ fn report_lost(lost: output.Lost) -> u8 {
 }
 
 fn print_plan(found: Survey) -> u8 {
+  // It exits with 0 just if a plan was printed, and with 1 only if there's none.
+  claim (result == 0) == io.write_stdout returned _
+  claim if result == 1 { plans.of_survey(found) is none }
+
   doubt = if found.has_rival() { "No plan is made while a pattern is in doubt.\n" } else { "" }
   output.print_aside(report.write(found) + doubt) catch e { return report_lost(e) }
   plan = plans.of_survey(found) else return 1
@@ -72,6 +76,11 @@ fn list_moves(plan: Plan, folder: Path?) -> u8 {
 }
 
 fn check_folder(plan: Plan, folder: Path) -> u8 {
+  claim if result == 0 { last checks.run returned done and done.misplaced == 0 }
+
+  // Nothing is printed unless the whole tree was read.
+  claim before io.write_stdout(text) { last checks.run returned done and text == done.text() }
+
   check = checks.run(plan, folder) catch e { return io.report(2, "foldersplit: {e}") }
   output.print(check.text()) catch e { return report_lost(e) }
   if check.misplaced == 0 { 0 } else { 1 }
@@ -117,15 +126,18 @@ fn main() -> u8 {
 
   // The report or the plan is that survey's.
   claim before io.write_stdout(text) {
-    follow_plan called
-      or (last cli.read<Options>(_, _, _, _, _) returned typed
+    if survey.run called {
+      last cli.read<Options>(_, _, _, _, _) returned typed
         and last survey.run returned surveyed
         and if typed.plan {
           plans.of_survey(surveyed) is some(plan) and text == plans.write(plan)
         } else {
           text == report.write(surveyed)
-        })
+        }
+    }
   }
+
+  claim survey.run called or follow_plan called or io.write_stdout never called
 
   // It exits with 0 just if a scheme was chosen, and the report was written.
   claim if print_plan never called {

@@ -8,10 +8,12 @@ const first_line = "foldersplit plan 1"
 
 pub data Plan { scheme: Scheme, patterns: List<Pattern> }
 
-// The name's folder, with a slash at its end.
-pub fn Plan.folder_for(self, name: [u8]) -> Text {
-  "{@scheme.folder(@scheme.bucket(patterns.read_name(@patterns, name)?.1))}/"
+fn Plan.bucket_for(self, name: [u8]) -> Int {
+  @scheme.bucket(patterns.read_name(@patterns, name)?.1)
 }
+
+// The name's folder, with a slash at its end.
+pub fn Plan.folder_for(self, name: [u8]) -> Text { "{@scheme.folder(@bucket_for(name))}/" }
 
 // The survey's recommendation, unless it has none or a pattern is in doubt.
 pub fn of_survey(found: Survey) -> Plan? {
@@ -24,6 +26,48 @@ pub fn of_survey(found: Survey) -> Plan? {
   if found.has_rival() or found.census.is_mostly_misfits() { return none }
   advice = try found.advice
   Plan { scheme: advice.outcomes[try advice.best].tally.scheme, patterns: found.census.patterns }
+}
+
+// A survey's plan sends each name that was examined to the bucket that it was counted in.
+pub proof fn plan_keeps_to_survey(found: Survey) {
+  claim if of_survey(found) is some(plan) and found.chosen() is some(outcome) {
+    every bucket, count in outcome.tally.counts {
+      count == found.census.entries.count(entry => plan.bucket_for(entry.name) == bucket)
+    }
+  }
+
+  // It never separates two of those names that have the same ad number.
+  claim if of_survey(found) is some(plan) {
+    every first in found.census.entries {
+      every second in found.census.entries {
+        if first.picture?.serial == second.picture?.serial {
+          plan.bucket_for(first.name) == plan.bucket_for(second.name)
+        }
+      }
+    }
+  }
+
+  survey.chosen_scheme_is_safe(found)
+  if of_survey(found) is some(plan) and found.chosen() is some(outcome) {
+    prove every entry in found.census.entries {
+      plan.bucket_for(entry.name) == outcome.tally.scheme.bucket(entry.picture)
+    }
+
+    prove every bucket, count in outcome.tally.counts {
+      count
+        == found.census.entries.count(entry => outcome.tally.scheme.bucket(entry.picture) == bucket)
+    }
+
+    prove every bucket, count in outcome.tally.counts {
+      count == found.census.entries.count(entry => plan.bucket_for(entry.name) == bucket)
+    } by {
+      count_same(
+        found.census.entries,
+        entry => plan.bucket_for(entry.name) == bucket,
+        entry => outcome.tally.scheme.bucket(entry.picture) == bucket,
+      )
+    }
+  }
 }
 
 pub fn write(plan: Plan) -> Text {
