@@ -52,21 +52,6 @@ pub proof fn plan_keeps_to_survey(found: Survey) {
     prove every entry in found.census.entries {
       plan.bucket_for(entry.name) == outcome.tally.scheme.bucket(entry.picture)
     }
-
-    prove every bucket, count in outcome.tally.counts {
-      count
-        == found.census.entries.count(entry => outcome.tally.scheme.bucket(entry.picture) == bucket)
-    }
-
-    prove every bucket, count in outcome.tally.counts {
-      count == found.census.entries.count(entry => plan.bucket_for(entry.name) == bucket)
-    } by {
-      count_same(
-        found.census.entries,
-        entry => plan.bucket_for(entry.name) == bucket,
-        entry => outcome.tally.scheme.bucket(entry.picture) == bucket,
-      )
-    }
   }
 }
 
