@@ -78,11 +78,11 @@ None.
 - With `--plan`, the report is output too. If it's lost, there's no plan, and the exit code is 3.
 - The line about a pattern in doubt is added whenever one has a rival, even with no recommendation.
 - A plan has no blank lines or comments. It's malformed if it has a byte that should have been
-  escaped, or an escape with capitals. Any other byte of a pattern's text may be escaped, but a digit
-  is refused either way. A plan that can't be read is reported at line 1.
+  escaped, or an escape with capitals. Any other byte of a pattern's text may be escaped, but a
+  digit is refused either way. A plan that can't be read is reported at line 1.
 - `--moves` or `--check` can't be given twice, or with an option that's set to its default.
 - If the folder can't be read to its end, `--moves` exits with 2, after the lines so far.
-- On standard input, only a newline ends a name, so a carriage return is part of it. Empty lines count
-  toward a line's number. Each answer is written before more input is awaited.
+- On standard input, only a newline ends a name, so a carriage return is part of it. Empty lines
+  count toward a line's number. Each answer is written before more input is awaited.
 - For `--check`, a link is a name, even one to a folder. A subfolder that's replaced by a file or a
   link meanwhile has vanished. A name that's moved meanwhile may be counted twice, or not at all.
