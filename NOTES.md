@@ -1,7 +1,10 @@
 # Notes
 
 ## Open questions
-None.
+- Should `--scheme` override rules 3, 4 and 9? Its ticket says that the named scheme is recommended,
+  even over `--limit`, but doesn't name those rules, and SPEC.md asks for 3 and 4. So they still
+  hold, and a named scheme that would break one is refused, with exit code 1. An edited plan can
+  still have any scheme.
 
 ## Rules that must always hold
 1. Every scheme gives each name exactly one destination.
@@ -17,6 +20,7 @@ None.
 10. An unedited plan sends each name to the folder that its survey counted it in, whatever else the
     folder holds by then.
 11. No plan is made without a recommendation, or while a pattern has a rival.
+12. Naming a scheme changes no pattern, figure or verdict in the tables, and no warning.
 
 ## Other rules
 - The advertisement is one decimal serial number in the name, which the survey guesses and shows, and
@@ -75,6 +79,13 @@ None.
 - A scheme is lopsided if its fullest folder will have over 1.5 times the average.
 - Of the schemes that fit, the best isn't lopsided, then spreads new pictures over several folders,
   then has the fewest folders, then isn't a prefix, and then has the smallest fullest folder.
+- A scheme that's named with `--scheme` is recommended in place of the best, even if it's lopsided
+  or overfull, or other/ is. If it's refused, no other scheme is recommended.
+- A named date scheme is refused if it may split an ad, even where its verdict only says that it's
+  overfull.
+- A refusal gives the first reason that applies: the named scheme wasn't tried, it sends all new
+  pictures into one overfull folder, it may split an ad, or most names fit no pattern.
+- A title has to be exact, in case and spacing. If `--scheme` is repeated, only the last is checked.
 - With `--plan`, the report is output too. If it's lost, there's no plan, and the exit code is 3.
 - The line about a pattern in doubt is added whenever one has a rival, even with no recommendation.
 - A plan has no blank lines or comments. It's malformed if it has a byte that should have been
