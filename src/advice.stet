@@ -126,18 +126,18 @@ pub type Advice {
   pub readonly coming: Arrivals,
   pub readonly limit: Int,
   pub readonly outcomes: List<Outcome>,
-  pub readonly best: Int?,
+  pub readonly pick: Int?,
 }
-  claim @best == recommend(@outcomes, @limit)
+  claim @pick == recommend(@outcomes, @limit)
   claim every outcome in @outcomes {
     outcome.arriving.sum() == @coming.pictures
       and @coming.is_placed(outcome.tally.scheme, outcome.arriving)
   }
-  claim if @best is some(best) {
-    0 <= best < @outcomes.size and is_safe(@outcomes[best], @coming, @limit)
+  claim if @pick is some(pick) {
+    0 <= pick < @outcomes.size and is_safe(@outcomes[pick], @coming, @limit)
   }
   // If a scheme by digits or remainder stays within the limit, some scheme is recommended.
-  claim if @best is none {
+  claim if @pick is none {
     every outcome in @outcomes {
       outcome.tally.scheme is :date(_) or not stays_within(outcome, @limit)
     }
@@ -156,7 +156,7 @@ pub fn Advice.new(counted: [Tally], coming: Arrivals, limit: Int) -> Advice {
   }
 
   outcomes = counted.map(tally => Outcome(tally, coming))
-  best = recommend(outcomes, limit)
+  pick = recommend(outcomes, limit)
   prove every outcome in outcomes {
     every bucket, count in outcome.arriving {
       if coming.all_go_in(outcome.tally.scheme, bucket) { count == coming.pictures }
@@ -165,5 +165,5 @@ pub fn Advice.new(counted: [Tally], coming: Arrivals, limit: Int) -> Advice {
     arrivals.funnel_gets_all(coming, outcome.tally.scheme, outcome.arriving, bucket)
   }
 
-  Advice { coming, limit, outcomes, best }
+  Advice { coming, limit, outcomes, pick }
 }

@@ -25,7 +25,7 @@ pub fn of_survey(found: Survey) -> Plan? {
 
   if found.has_rival() or found.census.is_mostly_misfits() { return none }
   advice = try found.advice
-  Plan { scheme: advice.outcomes[try advice.best].tally.scheme, patterns: found.census.patterns }
+  Plan { scheme: advice.outcomes[try advice.pick].tally.scheme, patterns: found.census.patterns }
 }
 
 // A survey's plan sends each name that was examined to the bucket that it was counted in.

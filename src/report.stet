@@ -119,12 +119,12 @@ fn conclusion(found: Survey) -> Text {
     return "No scheme is recommended, since too few names fit a pattern to project from. Try --pattern.\n"
   }
 
-  if advice.best is some(best) {
+  if advice.pick is some(pick) {
     if found.census.is_mostly_misfits() {
       return "No scheme is recommended, since most names fit no pattern. Try --pattern.\n"
     }
 
-    return recommendation(found, advice.outcomes[best])
+    return recommendation(found, advice.outcomes[pick])
   }
 
   if found.census.misfits > advice.limit {

@@ -37,11 +37,11 @@ pub type Survey {
       and every at, outcome in judged.outcomes { identical(outcome.tally, @census.tallies[at]) }
   }
 
-// The best scheme is chosen only if at least half of the names fit a pattern.
+// The advice's pick is chosen only if at least half of the names fit a pattern.
 pub spec fn Survey.chosen(self) -> Outcome? {
   if @census.misfits > @census.picture_count() { return none }
   judged = try @advice
-  judged.outcomes[try judged.best]
+  judged.outcomes[try judged.pick]
 }
 
 pub fn Survey.has_rival(self) -> Bool { @rivals.any(rival => rival is not none) }

@@ -51,7 +51,7 @@ test "the survey foresees what happens when the site really doubles" (
   }
 
   fitting = advice.outcomes.map(outcome => model_fullest(outcome.tally.scheme, doubled) <= limit)
-  expect if advice.best is some(best) { fitting[best] } else { not fitting.has(true) }
+  expect if advice.pick is some(best) { fitting[best] } else { not fitting.has(true) }
 }
 
 type EarlierCount = Int where 0 <= it <= 200
