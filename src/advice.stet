@@ -1,5 +1,6 @@
 // Judges each scheme by today's names and tomorrow's, and picks one.
 import ./arrivals { Arrivals }
+import ./schemes { Scheme }
 import ./tallies { Spread, Tally }
 
 // One scheme's buckets: what they'd hold now, and what they'd get later.
@@ -107,6 +108,28 @@ pub fn recommend(outcomes: [Outcome], limit: Int) -> Int? {
   chosen
 }
 
+pub table Refusal | words: Str {
+  not_tried       | "wasn't tried"
+  funnel          | "would send all new pictures into one overfull folder"
+  may_split_ads   | "may split an ad"
+}
+
+// Why the scheme that the owner named can't be recommended, if it can't. It may be over the limit.
+fn refusal_of(named: Scheme, outcomes: [Outcome], limit: Int) -> Refusal? {
+  outcome = outcomes.first_where(tried => tried.tally.scheme == named) else return :not_tried
+  if outcome.verdict(limit) == :funnel { return :funnel }
+
+  // The verdict can't settle this, since an overfull scheme's says only that it's overfull.
+  if outcome.tally.keeps_ads_together() { none } else { :may_split_ads }
+}
+
+// Returns the position of the named scheme, unless it's refused. If none is named, it's the best's.
+fn choose(named: Scheme?, outcomes: [Outcome], limit: Int) -> Int? {
+  scheme = named else return recommend(outcomes, limit)
+  if refusal_of(scheme, outcomes, limit) is not none { return none }
+  outcomes.find_where(tried => tried.tally.scheme == scheme)
+}
+
 // Whether every new ad goes in one bucket, which they overfill. This is about the new ads' own
 // numbers and dates, so a mistake in the projected counts couldn't hide it.
 spec fn is_overfull_funnel(tally: Tally, coming: Arrivals, limit: Int) -> Bool {
@@ -115,20 +138,20 @@ spec fn is_overfull_funnel(tally: Tally, coming: Arrivals, limit: Int) -> Bool {
   }
 }
 
-// What a scheme needs if it's to be recommended.
+// What a scheme needs if it's to be recommended, even by name.
 pub spec fn is_safe(outcome: Outcome, coming: Arrivals, limit: Int) -> Bool {
-  stays_within(outcome, limit)
-    and not is_overfull_funnel(outcome.tally, coming, limit)
+  not is_overfull_funnel(outcome.tally, coming, limit)
     and tallies.is_each_ad_together(outcome.tally)
 }
 
 pub type Advice {
   pub readonly coming: Arrivals,
   pub readonly limit: Int,
+  pub readonly named: Scheme?,  // the owner's own choice
   pub readonly outcomes: List<Outcome>,
   pub readonly pick: Int?,
 }
-  claim @pick == recommend(@outcomes, @limit)
+  claim @pick == choose(@named, @outcomes, @limit)
   claim every outcome in @outcomes {
     outcome.arriving.sum() == @coming.pictures
       and @coming.is_placed(outcome.tally.scheme, outcome.arriving)
@@ -136,17 +159,27 @@ pub type Advice {
   claim if @pick is some(pick) {
     0 <= pick < @outcomes.size and is_safe(@outcomes[pick], @coming, @limit)
   }
-  // If a scheme by digits or remainder stays within the limit, some scheme is recommended.
-  claim if @pick is none {
+  // Only a scheme that was named may go over the limit, and no other is picked in its place.
+  claim if @pick is some(pick) {
+    if @named is some(scheme) {
+      @outcomes[pick].tally.scheme == scheme
+    } else {
+      stays_within(@outcomes[pick], @limit)
+    }
+  }
+  // If none is named, and one by digits or remainder stays within the limit, some scheme is picked.
+  claim if @pick is none and @named is none {
     every outcome in @outcomes {
       outcome.tally.scheme is :date(_) or not stays_within(outcome, @limit)
     }
   }
 
-pub fn Advice.new(counted: [Tally], coming: Arrivals, limit: Int) -> Advice {
+pub fn Advice.new(counted: [Tally], coming: Arrivals, limit: Int, named: Scheme?) -> Advice {
   claim if succeeds {
     result.coming == coming and result.limit == limit and result.outcomes.size == counted.size
   }
+
+  claim if succeeds { result.named == named }
 
   // Each scheme is judged on all that was counted, and on all that's to come.
   claim if succeeds {
@@ -156,7 +189,7 @@ pub fn Advice.new(counted: [Tally], coming: Arrivals, limit: Int) -> Advice {
   }
 
   outcomes = counted.map(tally => Outcome(tally, coming))
-  pick = recommend(outcomes, limit)
+  pick = choose(named, outcomes, limit)
   prove every outcome in outcomes {
     every bucket, count in outcome.arriving {
       if coming.all_go_in(outcome.tally.scheme, bucket) { count == coming.pictures }
@@ -165,5 +198,8 @@ pub fn Advice.new(counted: [Tally], coming: Arrivals, limit: Int) -> Advice {
     arrivals.funnel_gets_all(coming, outcome.tally.scheme, outcome.arriving, bucket)
   }
 
-  Advice { coming, limit, outcomes, pick }
+  Advice { coming, limit, named, outcomes, pick }
 }
+
+// It's none unless a scheme was named, and refused.
+pub fn Advice.refusal(self) -> Refusal? { refusal_of(try @named, @outcomes, @limit) }

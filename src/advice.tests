@@ -65,3 +65,36 @@ test "an even scheme beats a lopsided one with fewer folders" {
 test "a prefix loses a tie" {
   expect best_of([:prefix(skip: 3, width: 1), :suffix(1)], limit: 1000) == :suffix(1)
 }
+
+test "a named scheme is picked in place of the best, however full it gets" {
+  outcomes = [outcome_of(:remainder(31), 100, 100), outcome_of(:suffix(1), 100, 100)]
+  expect choose(none, outcomes, limit: 19) == 0
+  expect choose(Scheme.suffix(1), outcomes, limit: each(1, 9, 19, 20)) == 1
+}
+
+test "no other scheme is picked in place of one that wasn't tried" {
+  outcomes = [outcome_of(:suffix(1), 100, 100)]
+  expect refusal_of(:suffix(2), outcomes, limit: 100) == :not_tried
+  expect choose(Scheme.suffix(2), outcomes, limit: 100) is none
+}
+
+test "a named scheme may get all the new pictures in one folder, unless that's then overfull" {
+  outcomes = [outcome_of(:suffix(1), 100, 100), outcome_of(first_two, 100, 100)]
+  expect choose(first_two, outcomes, limit: 200) == 1
+  expect refusal_of(first_two, outcomes, limit: 199) == :funnel
+  expect choose(first_two, outcomes, limit: 199) is none
+}
+
+test "a named scheme that may split an ad is refused, whatever its verdict" {
+  var tally = Tally(:date(:day))
+  for day in [3, 3, 4] {
+    tally.add(Picture { serial: 7, date: time.Date.of(2026, 3, day) })
+  }
+
+  outcome = Outcome(tally, Arrivals { pictures: 1, ads: 1, newest: 7, step: 1, pace: none })
+  expect outcome.verdict(2) == :may_split_ads and outcome.verdict(1) == :overfull_now
+
+  limit = each(1, 2)
+  expect refusal_of(:date(:day), [outcome], limit) == :may_split_ads
+  expect choose(Scheme.date(:day), [outcome], limit) is none
+}

@@ -19,6 +19,7 @@ pub data Request {
   given: List<Pattern>,  // The patterns are learned if none are given.
   limit: Count,
   arrival_count: Count?,
+  named: Scheme? = none,  // It's recommended in place of the best.
 }
 
 pub type Survey {
@@ -59,8 +60,10 @@ pub proof fn chosen_scheme_is_safe(found: Survey) {
     }
   }
 
-  // No folder's names and new pictures come to more than the limit.
-  claim if found.chosen() is some(outcome) and found.advice is some(judged) {
+  // Unless it was named, no folder's names and new pictures come to more than the limit.
+  claim if found.chosen() is some(outcome)
+      and found.advice is some(judged)
+      and judged.named is none {
     every bucket, arriving in outcome.arriving {
       found.census.entries.count(entry => outcome.tally.scheme.bucket(entry.picture) == bucket)
           + arriving
@@ -102,9 +105,10 @@ fn count_names(folder: io.Folder, known: [Pattern], tried: [Scheme], site: Numbe
 }
 
 pub fn run(path: Path, request: Request) -> Survey {
-  // The advice is for the limit and the arrivals that were asked for.
+  // The advice is for the limit, the scheme and the arrivals that were asked for.
   claim if succeeds and result.advice is some(judged) {
     judged.limit == request.limit
+      and judged.named == request.named
       and judged.coming.pictures
         == (request.arrival_count else (result.census.examined - result.census.misfits))
   }
@@ -145,7 +149,7 @@ pub fn run(path: Path, request: Request) -> Survey {
   Counted { census, growth, subfolders } = count_names(folder, known, tried, site)
 
   advice = growth?.project(request.arrival_count)
-    .map(coming => Advice(census.tallies, coming, request.limit))
+    .map(coming => Advice(census.tallies, coming, request.limit, request.named))
   Survey {
     census,
     masks,
