@@ -94,6 +94,10 @@ fn recommendation(found: Survey, outcome: Outcome) -> Text {
   }
 
   if found.census.misfits > 0 { text.add("  Names that fit no pattern go in other/.\n") }
+  if found.advice is some(advice) and advice.named is not none {
+    text.add("  Chosen with --scheme. Its verdict: {outcome.verdict(advice.limit).words}.\n")
+  }
+
   text
 }
 
@@ -117,6 +121,10 @@ fn conclusion(found: Survey) -> Text {
   advice = found.advice else {
     if found.census.misfits == found.census.examined { return no_ad_found }
     return "No scheme is recommended, since too few names fit a pattern to project from. Try --pattern.\n"
+  }
+
+  if advice.named is some(scheme) and advice.refusal() is some(refusal) {
+    return "No scheme is recommended, since {scheme.title()} {refusal.words}.\n"
   }
 
   if advice.pick is some(pick) {

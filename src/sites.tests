@@ -85,10 +85,10 @@ fn Site.name(self, file: File, at: Int) -> Text {
   "{written}_{serial}_{at % @per_ad}.jpg"
 }
 
-fn Site.survey(self, limit: Int) -> Survey {
+fn Site.survey(self, limit: Int, named: Scheme? = none) -> Survey {
   for at, file in @files() { Fs.files["photos/{@name(file, at)}"] = [] }
   arrival_count = @new_ads.map(ads => ads * @per_ad)
-  survey.run("photos", Request { given: [], limit, arrival_count })
+  survey.run("photos", Request { given: [], limit, arrival_count, named })
 }
 
 fn in_levels(label: Str) -> Text {
@@ -289,6 +289,61 @@ test "a plan that's read back sends each name to the model's folder" (site: Site
       for at, file in site.files() {
         expect edited.folder_for(site.name(file, at)) == "{folder_of(tally.scheme, file)}/"
       }
+    }
+  }
+}
+
+// Why the model doesn't recommend the scheme that's named, if it doesn't.
+fn reason_against(site: Site, named: Scheme, tried: [Scheme], limit: Int) -> Text? {
+  if not tried.has(named) { return "{named.title()} wasn't tried." }
+  files = site.files()
+  if row_of(named, files, site.new_files(), limit).verdict == "all new in one overfull folder" {
+    return "{named.title()} would send all new pictures into one overfull folder."
+  }
+
+  if named is :date(_) and not numbers_rise(named, files) {
+    return "{named.title()} may split an ad."
+  }
+
+  if site.misfits > files.size - site.misfits { return "most names fit no pattern. Try --pattern." }
+
+  none
+}
+
+fn is_conclusion(section: Str) -> Bool {
+  section.starts_with("Recommended: ") or section.starts_with("No scheme is recommended")
+}
+
+fn sections_of(found: Survey) -> List<Text> {
+  report.write(found).split_text("\n\n").map(section => "{section.trim_end()}")
+}
+
+test "naming a scheme changes only the conclusion, which is the model's" (
+  site: Site,
+  limit: Limit,
+  choice: u8,
+) {
+  usual = site.survey(limit)
+  tried = usual.census.tallies.map(tally => tally.scheme)
+
+  // Days are the likeliest to split an ad, and aren't tried if there are no dates.
+  for named in [tried[Int(choice) % tried.size], Scheme.date(:day)] {
+    found = site.survey(limit, named)
+    sections = sections_of(found)
+    expect sections.filter(section => not is_conclusion(section))
+      == sections_of(usual).filter(section => not is_conclusion(section))
+
+    [conclusion] = sections.filter(is_conclusion) else panic("a report has one conclusion")
+    if reason_against(site, named, tried, limit) is some(reason) {
+      expect conclusion == "No scheme is recommended, since {reason}"
+      expect plans.of_survey(found) is none
+    } else {
+      row = row_of(named, site.files(), site.new_files(), limit)
+      expect conclusion.starts_with(
+        "Recommended: {named.title()}\n  Now: {row.now.words()}\n  Later: {row.later.words()}\n"
+      )
+      expect conclusion.ends_with("/.\n  Chosen with --scheme. Its verdict: {row.verdict}.")
+      expect plans.of_survey(found)?.scheme == if usual.has_rival() { none } else { named }
     }
   }
 }
