@@ -8,6 +8,7 @@ import ./output
 import ./patterns
 import ./plans { Plan }
 import ./report
+import ./schemes
 import ./survey { Survey }
 
 // Projecting takes time for each new ad, so a few extra zeros would look like a hang.
@@ -25,6 +26,7 @@ data Options {
   // plan for N new pictures, and not as many as there are now
   arrivals: ArrivalCount?,
   pattern: List<Text>,  // read names by this pattern, such as ad{ad}_{n}.jpg, and learn none
+  scheme: Text?,        // recommend the scheme with this title, such as 'last 2 digits'
   plan: Bool,           // print the recommendation as a plan, and the report on standard error
   // list each name's folder under this plan, or with - for FOLDER, those on standard input
   moves: cli.File?,
@@ -34,12 +36,17 @@ data Options {
 Options is cli.Cli {
   folder as "FOLDER",
   pattern as "--pattern PATTERN",
+  scheme as "--scheme TITLE",
   moves as "--moves PLAN",
   check as "--check PLAN"
 }
 
 fn Options.has_survey_option(self) -> Bool {
-  @limit is not none or @arrivals is not none or not @pattern.is_empty() or @plan
+  @limit is not none
+    or @arrivals is not none
+    or not @pattern.is_empty()
+    or @scheme is not none
+    or @plan
 }
 
 fn refuse(problem: LogLine) -> u8 { cli.report(cli.invalid("foldersplit", problem)) }
@@ -118,6 +125,8 @@ fn main() -> u8 {
       and path == typed_path
       and asked.limit == (typed.limit else 10_000)
       and asked.arrival_count == typed.arrivals
+      and (asked.named is none) == (typed.scheme is none)
+      and (if asked.named is some(scheme) { scheme.title() == typed.scheme })
       and asked.given.size == typed.pattern.size
       and every at, text in typed.pattern {
         patterns.parse(text) returns pattern and pattern == asked.given[at]
@@ -177,10 +186,16 @@ fn main() -> u8 {
     return refuse("--pattern is wrong: {e.message}")
   }
 
+  named = if options.scheme is some(title) { schemes.from_title(title) } else { none }
+  if named is none and options.scheme is not none {
+    return refuse("--scheme has to be a title from the table, such as 'last 2 digits'")
+  }
+
   request = survey.Request {
     given,
     limit: options.limit else default_limit,
     arrival_count: options.arrivals,
+    named,
   }
 
   found = survey.run(folder, request) catch e {

@@ -84,3 +84,4 @@ rm -r deep
 
 expect_exit 0 "$PROGRAM" --help
 expect_text out usage
+expect_text out '--scheme TITLE'
