@@ -53,9 +53,19 @@ pub spec fn stays_within(outcome: Outcome, limit: Int) -> Bool {
   }
 }
 
+// Whether just one bucket gets new pictures, and it's then over the limit.
+spec fn overfills_one_bucket(outcome: Outcome, limit: Int) -> Bool {
+  any bucket, count in outcome.arriving {
+    count > 0
+      and outcome.tally.counts[bucket] + count > limit
+      and every rest, more in outcome.arriving { rest == bucket or more <= 0 }
+  }
+}
+
 // `limit` is the most files that one folder should hold.
 pub fn Outcome.verdict(self, limit: Int) -> Verdict {
   claim result.is_acceptable == (stays_within(self, limit) and @tally.keeps_ads_together())
+  claim (result == :funnel) == overfills_one_bucket(self, limit)
 
   later = @later_counts()
   if later.any(count => count > limit) {
@@ -165,6 +175,12 @@ pub type Advice {
       @outcomes[pick].tally.scheme == scheme
     } else {
       stays_within(@outcomes[pick], @limit)
+    }
+  }
+  // A named scheme in the table is picked unless it's an overfull funnel, or may split an ad.
+  claim if @pick is none and @named is some(scheme) {
+    if @outcomes.first_where(tried => tried.tally.scheme == scheme) is some(outcome) {
+      overfills_one_bucket(outcome, @limit) or not outcome.tally.keeps_ads_together()
     }
   }
   // If none is named, and one by digits or remainder stays within the limit, some scheme is picked.

@@ -83,6 +83,11 @@ fn fill(scheme: Scheme, spread: Spread) -> Text {
 
 fn recommendation(found: Survey, outcome: Outcome) -> Text {
   claim result.starts_with("Recommended: {outcome.tally.scheme.title()}\n")
+  claim if found.advice is some(judged) and judged.named is not none {
+    result.ends_with(
+      "  Chosen with --scheme. Its verdict: {outcome.verdict(judged.limit).words}.\n"
+    )
+  }
 
   scheme = outcome.tally.scheme
   var text = "Recommended: {scheme.title()}\n"
