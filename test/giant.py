@@ -118,6 +118,13 @@ assert number(report, r"Now: .* with ([\d,]+) files") == max(now.values())
 assert abs(number(report, r"Later: .* with ([\d,]+) files") / max(later.values()) - 1) < 0.01
 assert max(later.values()) <= LIMIT
 
+# A named scheme is recommended though it's overfull, and the tables stay the same.
+named, _ = survey(plain, "--scheme", "last 2 digits")
+assert named.split("Recommended: ")[0] == report.split("Recommended: ")[0]
+assert "Recommended: last 2 digits\n" in named and "Its verdict: overfull" in named
+by_digits = collections.Counter(serial(index) % 100 for index in range(SIZE))
+assert number(named, r"Now: .* with ([\d,]+) files") == max(by_digits.values())
+
 stop = threading.Event()
 made = [0, 0]
 workers = [threading.Thread(target=come_and_go, args=(worker, stop)) for worker in range(2)]
