@@ -94,3 +94,92 @@ In a scratch copy, `stet prove` still passed with five slips at once: a plan gav
 `--plan` exited with 1 after printing one, `--check` exited with 0 with names out of place, it said
 "Every name is in place" when one wasn't, and `--moves` printed names unescaped. `stet test` failed
 on that copy. README.md now calls those jobs only tested.
+
+## 2027-01-09, second review, of 3df6fb0
+The code is as it was for the review above, so its bugs and gaps stand, and aren't repeated.
+
+**Tried,** with the built program: projections, by putting the site's real next names through the
+plan; 25 more styles of name whose true ads were known, with camera names, URL-encoded titles,
+random tokens and up to 120 numbers; unreadable folders and subfolders, and too few open files;
+closed and non-blocking streams, and signals; a plan from a pipe; arguments and subfolders that
+aren't UTF-8; and move.py with an absolute link. There was no panic or lost file, and each failure
+to read or write gave the right exit code. URL-encoded titles split 5 of 6,000 ads, in a way that
+looks like bug 1 above.
+
+### Bugs
+Run each input in bash in an empty photos/, and then run foldersplit from its parent. Each gives a
+plan with no warning, and exit code 0.
+
+**5. A few strays hide the ads' step, and every new picture goes in one overfull folder.** The ads
+rise by 10, and 1.8% of the names are avatars, whose numbers lie among the ads'.
+
+    touch ad{4100..4499}0_{1..8}.jpg avatar_{41003..44999..70}.jpg
+
+    foldersplit photos --arrivals 65000 --plan > plan.txt
+    printf '%s\n' ad{4500..12624}0_{1..8}.jpg | foldersplit - --moves plan.txt | cut -f1 | uniq -c
+
+The right answer is "rise by 10", and another scheme. NOTES.md says that numbers off the usual step
+are strays if they're in under 5% of the names, and SPEC.md and rule 4 forbid this recommendation.
+Instead the report says "rise by 1 from 44993", and recommends `last digit`, whose fullest folder
+will have "9,701 files". All 65,000 of the next pictures go in 0/. Without the avatars, that scheme
+is "all new in one overfull folder", and `remainder by 31` is recommended.
+
+It also happens in a large folder, with under 1% strays:
+
+    printf '%s\n' ad{10000..59999}0_{1..8}.jpg avatar_{550003..599999..13}.jpg | xargs touch
+
+The report says "rise by 5". `--scheme 'last digit'` is accepted, though it's refused without the
+avatars. `--limit 80000` gets `remainder by 16`, with "75,485 files" later, where the next 403,840
+pictures bring it to 100,721.
+
+**6. Numbers that start again each day get no warning if the site is growing.** Here it grows from
+100 ads a day to 280.
+
+    for d in {10..28}; do for n in $(seq $((d*10))); do touch 202502${d}_${n}_{1..3}.jpg; done; done
+
+    foldersplit photos --limit 500 --arrivals 200000 --plan > plan.txt
+
+The right answer has "Warning: the ads' numbers don't rise with their dates". NOTES.md promises it
+for just this case, and a steady `202502{10..28}_{1..200}_{1..3}.jpg` gets it. Instead the report
+says "rise by 1 from 280", and recommends `remainder by 499`, with "444 files" later. At 280 ads a
+day, those arrivals bring the fullest folders to 771. There's no warning either for two years of
+numbers that start again each year:
+
+    for y in 2025 2026; do
+      n=0; for m in {01..12}; do for i in {1..50}; do touch $y${m}15_$((++n))_1.jpg; done; done
+    done
+
+**7. An ad with a style of name to itself is split by its camera's numbers.**
+
+    touch {41000..41199}_{1..3}.jpg 41200_DSC{12341..12346}.jpg
+
+    foldersplit photos --plan > plan.txt && foldersplit photos --moves plan.txt | grep DSC
+
+The right answer is one folder for ad 41200 (SPEC.md, and rule 3), or else a warning and no plan.
+It's none of README.md's cases of a wrong guess that gets no warning. Instead the program learns
+`{n}_DSC{ad}.jpg`, and sends the six pictures to 1/, 2/, 3/, 4/, 5/ and 6/. This is unlikely in a
+giant folder: among 6,000 other names the six stay together, and with a second such ad there's a
+warning.
+
+### More known gaps, for the owner to decide
+README.md or NOTES.md allows each of these. Each was seen, with no warning, and could hurt.
+- **Two databases that take turns are projected as one.** With `ad{4100..4299}{1,2}_{1..3}.jpg` and
+  `--arrivals 50000`, `last digit` is recommended, with 5,598 files later. Half of the real new
+  pictures go in 1/, and half in 2/.
+- **A new series with lower numbers is ignored.** With `A{50000..50999}_1.jpg B{100..399}0_1.jpg`
+  and `--arrivals 50000`, `last digit` is recommended, and every new B goes in 0/.
+- **A plan knows only the text that it has seen.** With 100 ads each of `Jan_41001_1.jpg`, `Feb_…`
+  and `Mar_…`, it has three exact patterns, so all of April's pictures go in other/.
+- **One old picture slows the pace.** With 300 pictures on each of 2025-03-01 to 07, and
+  `--limit 3000 --arrivals 6000`, `--scheme 'date, by month'` is refused, since all would go in
+  March. Add `20240101_100_1.jpg`, and the pace is "2,100 pictures in 28 days", so it's accepted.
+- **A date scheme puts older, undated ads in other/,** while the report says "Every name fits a
+  pattern", and leaves out its line about other/. That was 300 of 1,140 names.
+- **Ads under 10,000 lose to a width that comes first.** With 200 ads, named like
+  `577x600_4107.jpg` and `2149x600_4107.jpg`, the plan sends those two to 7/ and 9/.
+- **move.py breaks an absolute link too,** if it leads to another picture in the folder. It exits
+  with 0, and `--check` says "Every name is in place". README.md warns only of relative links.
+
+### Not counted as bugs
+- Eight ads that rise by 10 are projected to rise by 1, but that's too few to show a step.
+- An unreadable lost+found/ makes `--check` exit with 2 and print no result, as README.md says.
