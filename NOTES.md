@@ -1,10 +1,7 @@
 # Notes
 
 ## Open questions
-- Should `--scheme` override rules 3, 4 and 9? Its ticket says that the named scheme is recommended,
-  even over `--limit`, but doesn't name those rules, and SPEC.md asks for 3 and 4. So they still
-  hold, and a named scheme that would break one is refused, with exit code 1. An edited plan can
-  still have any scheme.
+None.
 
 ## Rules that must always hold
 1. Every scheme gives each name exactly one destination.
@@ -81,6 +78,7 @@
   then has the fewest folders, then isn't a prefix, and then has the smallest fullest folder.
 - A scheme that's named with `--scheme` is recommended in place of the best, even if it's lopsided
   or overfull, or other/ is. If it's refused, no other scheme is recommended.
+- `--scheme` doesn't override rules 3, 4 and 9. An edited plan can still have any scheme.
 - A named date scheme is refused if it may split an ad, even where its verdict only says that it's
   overfull.
 - A refusal gives the first reason that applies: the named scheme wasn't tried, it sends all new
