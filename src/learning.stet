@@ -70,7 +70,7 @@ fn pattern_of(group: [Pieces], ad: Int) -> Pattern {
   guessed = roles.guess(columns(group), ad)
   fields =
     List.filled_by(count, place => Field { before: common_gap(group, place), role: guessed[place] })
-  Pattern { fields, ending: common_gap(group, count), is_given: false }
+  Pattern { fields, ending: common_gap(group, count), origin: :learned }
 }
 
 fn ad_place(pattern: Pattern) -> Int {
@@ -160,7 +160,7 @@ data Kind { names: List<Pieces>, pattern: Pattern }
 // if that doesn't overrule the guess.
 fn kinds_by_size(group: [Pieces], guessed: Int, middle_ad: Int, name_count: Int) -> List<Kind>? {
   claim if result is some(kinds) {
-    every kind in kinds { not kind.pattern.is_given }
+    every kind in kinds { kind.pattern.origin is :learned }
   }
 
   places = roles.serial_places(columns(group))
@@ -190,7 +190,7 @@ fn kinds_by_size(group: [Pieces], guessed: Int, middle_ad: Int, name_count: Int)
 // A number in a title can vary as widely as an ad's, and a rare kind of name may show few ads. So a
 // group's own guess is checked against the site's other ads.
 fn kinds_in(take group: List<Pieces>, usual: UsualAds?, name_count: Int) -> List<Kind> {
-  claim every kind in result { not kind.pattern.is_given }
+  claim every kind in result { kind.pattern.origin is :learned }
 
   guessed = guess_place(group)
   if usual is some(ads)
@@ -211,7 +211,7 @@ fn has_long_serial(pattern: Pattern, name: [u8]) -> Bool {
 // dropped names that look like the pattern can count against it too. Otherwise the few UUIDs whose
 // first word isn't recognized as a hash would seem to have serial numbers.
 fn has_long_serials(pattern: Pattern, group: [Pieces], dropped: [List<u8>]) -> Bool {
-  trusting = Pattern { ..pattern, is_given: true }
+  trusting = Pattern { ..pattern, origin: :given }
   against = dropped.count(name => trusting.fits_whole(name) and not has_long_serial(trusting, name))
   long = group.count(pieces => has_long_serial(pattern, pieces.name))
   long * 10 >= (group.size + against) * 9
@@ -225,7 +225,7 @@ fn loose_patterns(
   dropped: [List<u8>],
   name_count: Int,
 ) -> List<Pattern> {
-  claim every pattern in result { not pattern.is_given }
+  claim every pattern in result { pattern.origin is :learned }
 
   var learned = List<Pattern>()
   for group in take groups {
@@ -276,7 +276,7 @@ fn drop_category_patterns(edit learned: List<Pattern>, names: [List<u8>]) {
 // Names that differ only in their numbers make an exact pattern, and the rest may make loose ones.
 // A name is dropped as soon as it's clear that its ad's number would be read past a hash.
 pub fn learn(names: [List<u8>]) -> List<Pattern> {
-  claim every pattern in result { not pattern.is_given }
+  claim every pattern in result { pattern.origin is :learned }
 
   var numbered = names.map(name => cut_up(name)).filter(pieces => pieces.number_count() > 0)
   var dropped = numbered.filter(pieces => pieces.is_past_hash(0)).map(pieces => pieces.name)
@@ -338,9 +338,9 @@ fn is_rival(group: [Pieces], place: Int) -> Bool {
 
 // The pattern with its {ad} and its first rival {n} swapped, if it's a guess and has a rival.
 pub fn rival_pattern(pattern: Pattern, names: [List<u8>]) -> Pattern? {
-  claim if pattern.is_given { result is none }
+  claim if pattern.origin is :given { result is none }
 
-  if pattern.is_given { return none }
+  if pattern.origin is :given { return none }
   group = whole_fits(pattern, names)
   for place, field in pattern.fields {
     if field.role is :n and is_rival(group, place) {

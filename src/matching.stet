@@ -68,7 +68,7 @@ pub spec fn Pattern.has_ad_past_hash(self, name: [u8]) -> Bool {
 // The ad's number, or none if the name doesn't match that far, or the number can't be read.
 pub spec fn Pattern.ad_number(self, name: [u8]) -> Int? {
   if not @matches_first(name, @ad_place() + 1) { return none }
-  if @has_ad_past_hash(name) and not (@is_given and @matches_whole(name)) { return none }
+  if @has_ad_past_hash(name) and not (@origin is :given and @matches_whole(name)) { return none }
   number = try parsed_int(number_at(name, @ad_place()))
   if number < 1 << 63 { number } else { none }
 }

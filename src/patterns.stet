@@ -27,8 +27,10 @@ pub type Gap = fixed(List<u8>) | any_text
 
 pub data Field { before: Gap, role: Role }
 
-// A pattern is either given by the user, or learned.
-pub data Pattern { fields: List<Field>, ending: Gap, is_given: Bool }
+// A pattern is given by the user, or learned. A learned one that has a rival is `contested`.
+pub type Origin = given | learned | contested
+
+pub data Pattern { fields: List<Field>, ending: Gap, origin: Origin }
   where fields.count(field => field.role is :ad) == 1
 
 // A name that matches a pattern as far as its ad's number. If it isn't whole, it differs after
@@ -109,7 +111,7 @@ pub fn Pattern.fit(self, name: [u8]) -> Fit? {
   claim if result is some(fit) { fit.ad_start == number_start(name, @ad_place()) }
 
   claim if result is some(fit) {
-    (@is_given and fit.is_whole) or is_before_hashes(name, fit.picture.serial)
+    (@origin is :given and fit.is_whole) or is_before_hashes(name, fit.picture.serial)
   }
 
   var at = 0, matched = 0, fixed_bytes = 0
@@ -148,7 +150,7 @@ pub fn Pattern.fit(self, name: [u8]) -> Fit? {
   is_whole =
     matched == @fields.size and gap_end(name, at) == name.size and @ending.accepts(name[at..])
   picture = Picture { serial: try serial, date: time.Date.of(year, month, day) }
-  if not (@is_given and is_whole) and hashes.begins_by(name, serial_start) { return none }
+  if not (@origin is :given and is_whole) and hashes.begins_by(name, serial_start) { return none }
   Fit { picture, is_whole, fixed_bytes, ad_start: serial_start }
 }
 
@@ -186,7 +188,7 @@ pub fn read_name(patterns: [Pattern], name: [u8]) -> (Int, Picture)? {
   }
 
   claim if result is some((index, picture)) {
-    (patterns[index].is_given and patterns[index].fits_whole(name))
+    (patterns[index].origin is :given and patterns[index].fits_whole(name))
       or is_before_hashes(name, picture.serial)
   }
 
@@ -234,7 +236,7 @@ fn parse_gap(text: Str, read_literal: fn(Str) -> List<u8>?) -> Gap {
 }
 
 // Reads a pattern in the form that `Pattern.text_with` writes.
-pub fn parse_with(text: Str, is_given: Bool, read_literal: fn(Str) -> List<u8>?) -> Pattern {
+pub fn parse_with(text: Str, origin: Origin, read_literal: fn(Str) -> List<u8>?) -> Pattern {
   var fields = List<Field>(), rest = text
   while rest.cut('{') is (before, some(opened)) {
     (word, some(after)) = opened.cut('}') else fail BadPattern.unknown_field
@@ -250,10 +252,10 @@ pub fn parse_with(text: Str, is_given: Bool, read_literal: fn(Str) -> List<u8>?)
     fail BadPattern.broken_date
   }
 
-  Pattern { fields, ending: parse_gap(rest, read_literal), is_given }
+  Pattern { fields, ending: parse_gap(rest, read_literal), origin }
 }
 
 // Reads a pattern that the user gave, in the form that `Pattern.text` writes.
 pub fn parse(text: Str) -> Pattern {
-  parse_with(text, is_given: true, literal => system.raw_name_bytes(literal))
+  parse_with(text, :given, literal => system.raw_name_bytes(literal))
 }

@@ -108,7 +108,7 @@ test "a learned pattern reads just the numbers that come before any hash" (parts
   name = drawn.name_of(parts)
   numbers = drawn.numbers_in(name)
   for place, number in numbers {
-    learned = Pattern { ..parse(starred(numbers.size, place)), is_given: false }
+    learned = Pattern { ..parse(starred(numbers.size, place)), origin: :learned }
     expect learned.fit(name)?.picture.serial
       == if number.is_past_hash { none } else { number.value }
   }

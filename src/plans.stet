@@ -7,6 +7,7 @@ import ./survey { Survey }
 const first_line = "foldersplit plan 1"
 
 pub data Plan { scheme: Scheme, patterns: List<Pattern> }
+  where patterns.all(pattern => pattern.origin is not :contested)
 
 fn Plan.bucket_for(self, name: [u8]) -> Int {
   @scheme.bucket(patterns.read_name(@patterns, name)?.1)
@@ -60,7 +61,7 @@ pub fn write(plan: Plan) -> Text {
 
   var text = "{first_line}\nscheme {plan.scheme.title()}\n"
   for pattern in plan.patterns {
-    kind = if pattern.is_given { "given" } else { "learned" }
+    kind = if pattern.origin is :given { "given" } else { "learned" }
     text.add("{kind} {pattern.text_with(literal => escapes.escape(literal, plain_in_pattern))}\n")
   }
 
@@ -92,7 +93,7 @@ fn read_pattern(line: Str, number: Int) -> Pattern {
 
   patterns.parse_with(
     rest else "",
-    kind == "given",
+    if kind == "given" { :given } else { :learned },
     literal => escapes.unescape(literal, plain_in_pattern),
   ) catch e {
     fail BadLine { number, problem: e.message }

@@ -1,4 +1,4 @@
-import ./patterns { Field, Gap }
+import ./patterns { Field, Gap, Origin }
 
 const heading = "foldersplit plan 1\nscheme last digit\n"
 
@@ -15,7 +15,7 @@ test "a plan may mix both kinds of pattern" {
     Pattern {
       fields: [Field { before: :any_text, role: :ad }],
       ending: :fixed(['*']),
-      is_given: false,
+      origin: :learned,
     },
   ]
 }
@@ -106,9 +106,10 @@ test "a plan reads back as it was, whatever its patterns' text" (
     Field { before: gap_of(first), role: :date },
     Field { before: middle, role: :ad },
   ]
+  origin: Origin = if is_given { :given } else { :learned }
   plan = Plan {
     scheme: schemes.all()[Int(choice) % schemes.all().size],
-    patterns: [Pattern { fields, ending: gap_of(last), is_given }, patterns.parse(`{ad}`)],
+    patterns: [Pattern { fields, ending: gap_of(last), origin }, patterns.parse(`{ad}`)],
   }
 
   expect read(write(plan)) == plan

@@ -20,7 +20,7 @@ pub data Request {
   limit: Count,
   arrival_count: Count?,
   named: Scheme? = none,  // It's recommended in place of the best.
-}
+} where given.all(pattern => pattern.origin is :given)
 
 pub type Survey {
   pub readonly census: Census,
@@ -31,6 +31,9 @@ pub type Survey {
   pub readonly is_out_of_date_order: Bool,
   pub readonly advice: Advice?,  // none if no ad was found
 }
+  claim @rivals.size == @census.patterns.size and every at, rival in @rivals {
+    (@census.patterns[at].origin is :contested) == (rival is not none)
+  }
   claim if @advice is not none { @census.examined > 0 }
   // The advice judges the census's own tallies, and all of them.
   claim if @advice is some(judged) {
@@ -116,7 +119,7 @@ pub fn run(path: Path, request: Request) -> Survey {
   // Names are read by the given patterns, or else by ones that don't count as given.
   claim if succeeds {
     if request.given.is_empty() {
-      every pattern in result.census.patterns { not pattern.is_given }
+      every pattern in result.census.patterns { pattern.origin is not :given }
     } else {
       result.census.patterns == request.given
     }
@@ -135,9 +138,13 @@ pub fn run(path: Path, request: Request) -> Survey {
   }
 
   names = sample.sorted()
-  known = if request.given.is_empty() { learning.learn(names) } else { request.given }
-  masks = known.map(pattern => learning.varying_positions(pattern, names))
+  var known = if request.given.is_empty() { learning.learn(names) } else { request.given }
   rivals = known.map(pattern => learning.rival_pattern(pattern, names))
+  for at, rival in rivals {
+    if rival is not none { known[at].origin = :contested }
+  }
+
+  masks = known.map(pattern => learning.varying_positions(pattern, names))
   fitting = names.filter(name => patterns.read_name(known, name) is not none)
   sampled = fitting.filter_map(name => patterns.read_name(known, name)?.1)
   digit_mask = positions.digit_mask(sampled.map(picture => concat(["{picture.serial}"])))
