@@ -1217,3 +1217,246 @@ test "a title that no table could show exits with 2, whatever the folder" with s
     }
   })
 }
+
+// Four pictures for each of 676 ads, of which the first has no suffix. So many titles in ten end in
+// a number.
+fn titled_pictures(numbered_in_ten: Int) -> List<Text> {
+  List.filled_by(4 * 676, i => {
+    (ad, place) = (41_001 + i / 4, i % 4)
+    title = "{Char(u8(i / 4 / 26) + 'a')}{Char(u8(i / 4 % 26) + 'a')}"
+    model = if ad % 10 < numbered_in_ten { "-13" } else { "" }
+    "{title}{model}_{ad}{if place == 0 { "" } else { "_{place}" }}.jpg"
+  })
+}
+
+test "neither a picture's place nor a title's number is taken for the ad's" with scenarios {
+  names = titled_pictures(each(3, 1))
+  with_photos(names, () => {
+    write_file("plan.txt", run_command("photos --plan").stdout)
+    moves = run_command("- --moves plan.txt", names.join("\n")).stdout
+    expect moves.lines().size == names.size
+    for i, line in moves.lines() { expect line == "{(41_001 + i / 4) % 10}/\t{names[i]}" }
+  })
+}
+
+test "a name that one learned pattern doubts is counted under another" with scenarios {
+  with_photos(titled_pictures(1), () => {
+    ran = run_command("photos")
+    expect ran.exit_code == 0 and ran.stderr == ""
+    expect ran.stdout == """
+      Examined 2,704 names.
+
+      names  pattern            what varies (#)
+      1,827  *\{ad}_\{n}.jpg      *41###_#.jpg
+        609  *\{ad}.jpg          *41###.jpg
+        268  *\{n}_\{ad}_\{n}.jpg  *13_41##0_#.jpg
+
+      Every name fits a pattern.
+
+      Later means after 2,704 more pictures, for about 676 ads.
+      Their numbers rise by 1 from 41676.
+
+      Schemes use the ad's number or date. A folder is overfull above 10,000 files.
+                                 empty  fullest  empty  fullest  most new
+      scheme            folders    now      now  later    later    in one  verdict
+      first digit            10      9    2,704      9    5,408     2,704  fits, but lopsided
+      first 2 digits        100     99    2,704     98    3,996     1,412  fits, but lopsided
+      digit 3                10      3      400      0      800       400  fits
+      digits 3 to 4         100     32       40      0       80        40  fits
+      last digit             10      0      272      0      544       272  fits
+      last 2 digits         100      0       28      0       56        28  fits
+      last 3 digits       1,000    324        4      0        8         4  fits
+      remainder by 16        16      0      172      0      340       172  fits
+      remainder by 31        31      0       88      0      176        88  fits
+      remainder by 64        64      0       44      0       88        44  fits
+      remainder by 97        97      0       28      0       56        28  fits
+      remainder by 256      256      0       12      0       24        12  fits
+      remainder by 499      499      0        8      0       12         8  fits
+      remainder by 997      997    321        4      0        8         4  fits
+
+      Recommended: last digit
+        Now: 10 folders, 0 empty. The fullest is 1/, with 272 files.
+        Later: 10 folders, 0 empty. The fullest is 1/, with 544 files.
+        For example, na_41339.jpg goes in 9/.
+
+      """
+  })
+}
+
+test "a date isn't taken for the ad's number, and its names are shown as misfits" with scenarios {
+  usual = List.filled_by(600, i => "{41_000 + i / 3}_{1 + i % 3}.jpg")
+  dated = List.filled_by(200, i => "20250101_{41_000 + i}.jpg")
+  with_photos(usual + dated, () => {
+    ran = run_command("photos")
+    expect ran.exit_code == 0 and ran.stderr == ""
+    expect ran.stdout == """
+      Examined 800 names.
+
+      names  pattern       what varies (#)
+        600  \{ad}_\{n}.jpg  41###_#.jpg
+
+      200 names fit no pattern:
+        20250101_41000.jpg
+        20250101_41001.jpg
+        20250101_41002.jpg
+        20250101_41003.jpg
+        20250101_41004.jpg
+        and 195 more
+
+      Later means after 600 more pictures, for about 200 ads.
+      Their numbers rise by 1 from 41199.
+
+      Schemes use the ad's number or date. A folder is overfull above 10,000 files.
+                                 empty  fullest  empty  fullest  most new
+      scheme            folders    now      now  later    later    in one  verdict
+      first digit            10      9      600      9    1,200       600  fits, but lopsided
+      first 2 digits        100     99      600     99    1,200       600  fits, but lopsided
+      digit 3                10      8      300      6      300       300  fits, but lopsided
+      digits 3 to 4         100     80      200     60      200        30  fits, but lopsided
+      last digit             10      0      200      0      200        60  fits
+      last 2 digits         100      0      200      0      200         6  fits
+      remainder by 16        16      0      200      0      200        39  fits
+      remainder by 31        31      0      200      0      200        21  fits
+      remainder by 64        64      0      200      0      200        12  fits
+      remainder by 97        97      0      200      0      200         9  fits
+      remainder by 256      256     56      200      0      200         3  fits
+      remainder by 499      499    299      200     99      200         3  fits
+
+      Recommended: last digit
+        Now: 10 folders, 0 empty. The fullest is other/, with 200 files.
+        Later: 10 folders, 0 empty. The fullest is other/, with 200 files.
+        For example, 41100_1.jpg goes in 0/.
+        Names that fit no pattern go in other/.
+
+      """
+
+    settled = run_command(`photos --pattern {date}_{ad}.jpg --pattern {ad}_{n}.jpg`).stdout
+    expect settled.contains("Every name fits a pattern.") and settled.contains("by 1 from 41199.")
+  })
+}
+
+test "an old plan's learned patterns keep an ad's pictures together" with scenarios {
+  with_photos([], () => {
+    plan = """
+      foldersplit plan 1
+      scheme last digit
+      learned *\{n}_\{ad}_\{n}.jpg
+      learned *\{ad}.jpg
+
+      """
+    input = """
+      zz_41676.jpg
+      zz_41676_1.jpg
+      zz_41676_2.jpg
+      aj-13_41010.jpg
+      aj-13_41010_1.jpg
+      aj_4107.jpg
+
+      """
+    write_file("plan.txt", plan)
+    expect run_command("- --moves plan.txt", input) == CommandResult {
+      stdout: """
+        6/\tzz_41676.jpg
+        6/\tzz_41676_1.jpg
+        6/\tzz_41676_2.jpg
+        0/\taj-13_41010.jpg
+        0/\taj-13_41010_1.jpg
+        7/\taj_4107.jpg
+
+        """,
+    }
+  })
+}
+
+test "a learned pattern doesn't read a short number or a date beside a long number" with scenarios {
+  with_photos([], () => {
+    plan = """
+      foldersplit plan 1
+      scheme last digit
+      learned a\{n}_\{ad}.jpg
+      learned d\{date}_\{ad}.jpg
+      learned x\{ad}*\{n}*\{n}.jpg
+      given g\{n}_\{ad}.jpg
+
+      """
+    input = """
+      a10000_9999.jpg
+      a10000_9999_1.jpg
+      a9999_9998.jpg
+      a10001_10000.jpg
+      a20250101_207.jpg
+      a20251301_207.jpg
+      d19691231_207.jpg
+      d20250101120000_207.jpg
+      a41007_20250101.jpg
+      a41007_20251301.jpg
+      a7_20250101.jpg
+      x207_cfcd20849d5.jpg
+      x207_41008_5.jpg
+      g10000_9999.jpg
+      g41007_20250101.jpg
+
+      """
+    write_file("plan.txt", plan)
+    expect run_command("- --moves plan.txt", input) == CommandResult {
+      stdout: """
+        other/\ta10000_9999.jpg
+        other/\ta10000_9999_1.jpg
+        8/\ta9999_9998.jpg
+        0/\ta10001_10000.jpg
+        7/\ta20250101_207.jpg
+        other/\ta20251301_207.jpg
+        7/\td19691231_207.jpg
+        7/\td20250101120000_207.jpg
+        other/\ta41007_20250101.jpg
+        1/\ta41007_20251301.jpg
+        1/\ta7_20250101.jpg
+        7/\tx207_cfcd20849d5.jpg
+        other/\tx207_41008_5.jpg
+        9/\tg10000_9999.jpg
+        1/\tg41007_20250101.jpg
+
+        """,
+    }
+  })
+}
+
+test "a pattern that has a rival still reads a short number beside a long one" with scenarios {
+  names = List.filled_by(90, i => "{4100 + i / 3}_DSC{13_711 + i / 3 * 37 + i % 3 * 11}.jpg")
+  with_photos(names, () => {
+    ran = run_command("photos")
+    expect ran.exit_code == 0 and ran.stderr == ""
+    expect ran.stdout == """
+      Examined 90 names.
+
+      names  pattern          what varies (#)
+         90  \{ad}_DSC\{n}.jpg  41##_DSC1####.jpg
+
+      Every name fits a pattern.
+
+      Later means after 90 more pictures, for about 30 ads.
+      Their numbers rise by 1 from 4129.
+
+      Schemes use the ad's number or date. A folder is overfull above 10,000 files.
+                                empty  fullest  empty  fullest  most new
+      scheme           folders    now      now  later    later    in one  verdict
+      first digit           10      9       90      9      180        90  fits, but lopsided
+      first 2 digits       100     99       90     99      180        90  fits, but lopsided
+      digit 3               10      7       30      4       30        30  fits, but lopsided
+      last digit            10      0        9      0       18         9  fits
+      last 2 digits        100     70        3     40        3         3  fits, but lopsided
+      remainder by 16       16      0        6      0       12         6  fits
+      remainder by 31       31      1        3      0        6         3  fits
+      remainder by 64       64     34        3      4        3         3  fits
+      remainder by 97       97     67        3     37        3         3  fits, but lopsided
+
+      Recommended: last digit
+        Now: 10 folders, 0 empty. The fullest is 0/, with 9 files.
+        Later: 10 folders, 0 empty. The fullest is 0/, with 18 files.
+        For example, 4115_DSC14266.jpg goes in 5/.
+
+      Warning: \{ad}_DSC\{n}.jpg is a guess, and \{n}_DSC\{ad}.jpg may be right. Settle it with --pattern.
+
+      """
+  })
+}
