@@ -296,6 +296,21 @@ test "every picture is read with its own ad, whatever short numbers are around t
   for (name, ad) in all { expect patterns.read_name(found, name)?.1.serial == ad }
 }
 
+test "no picture is read with another ad, even if its name looks like another style's" (
+  first_ad: FirstAd,
+  first: Style,
+  second: Style,
+  has_date: Bool,
+) {
+  front = if has_date { "20250101" } else { "" }
+  all = first.pictures(first_ad, ".jpg")
+    + second.pictures(first_ad, ".jpg").map(((name, ad)) => ("{front}{name}", ad))
+  found = learn(as_bytes(all.map(((name, _)) => name)))
+  for (name, ad) in all {
+    if patterns.read_name(found, name) is some((_, picture)) { expect picture.serial == ad }
+  }
+}
+
 test "older and newer ads keep their numbers, beside a width or a time of the usual ads' size" {
   usual = List.filled_by(600, i => "ad{2000 + i}.jpg")
   expect are_read_among(usual, List.filled_by(50, i => ("{9000 + i}_1920x1080.jpg", 9000 + i)))

@@ -94,4 +94,31 @@ spec fn Pattern.is_doubtful(self, name: [u8]) -> Bool {
     and has_long_after(name, number_start(name, @ad_place()))
 }
 
+spec fn is_real_day(number: [u8]) -> Bool {
+  number.size == 8
+    and parsed_int(number[..4]) is some(year)
+    and parsed_int(number[4..6]) is some(month)
+    and parsed_int(number[6..8]) is some(day)
+    and 1970 <= year <= 2069
+    and 1 <= month <= 12
+    and 1 <= day <= 31
+    and time.Date.of(year, month, day) is not none
+}
+
+spec fn Pattern.has_date_at(self, name: [u8], place: Int) -> Bool {
+  is_real_day(number_at(name, place))
+    or (0 <= place and @matches_first(name, place + 1) and @fields[place].role is :date)
+}
+
+spec fn Pattern.has_likely_ad_at(self, name: [u8], place: Int) -> Bool {
+  is_long_at(name, number_start(name, place)) and not @has_date_at(name, place)
+}
+
+// Whether the number at the ad's place is short or a date, while another is long and isn't a date.
+pub spec fn Pattern.overlooks_long_number(self, name: [u8]) -> Bool {
+  @ad_number(name) is some(serial)
+    and (serial < 10_000 or @has_date_at(name, @ad_place()))
+    and any place in 0..name.size { place != @ad_place() and @has_likely_ad_at(name, place) }
+}
+
 spec fn Pattern.refuses(self, name: [u8]) -> Bool { @ad_number(name) is none or @is_doubtful(name) }

@@ -180,6 +180,11 @@ pub fn read_name(patterns: [Pattern], name: [u8]) -> (Int, Picture)? {
   // A partial match never takes a short number for the ad's when a long one follows.
   claim if result is some((index, _)) { not patterns[index].is_doubtful(name) }
 
+  // Nor does a learned pattern take a short number or a date, when another is long and no date.
+  claim if result is some((index, _)) and patterns[index].origin is :learned {
+    not patterns[index].overlooks_long_number(name)
+  }
+
   // The first that fits the whole name wins.
   claim every at, pattern in patterns {
     if pattern.matches_whole(name) and pattern.ad_number(name) is not none {

@@ -10,6 +10,12 @@ pub data Plan { scheme: Scheme, patterns: List<Pattern> }
   where patterns.all(pattern => pattern.origin is not :contested)
 
 fn Plan.bucket_for(self, name: [u8]) -> Int {
+  // Only a given pattern places a name by a short number or a date that's beside a long number.
+  claim result == schemes.other
+    or (patterns.read_name(@patterns, name) is some((index, picture))
+      and result == @scheme.bucket(picture)
+      and (@patterns[index].origin is :given or not @patterns[index].overlooks_long_number(name)))
+
   @scheme.bucket(patterns.read_name(@patterns, name)?.1)
 }
 
