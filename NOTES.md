@@ -18,6 +18,8 @@ None.
     folder holds by then.
 11. No plan is made without a recommendation, or while a pattern has a rival.
 12. Naming a scheme changes no pattern, figure or verdict in the tables, and no warning.
+13. No plan's learned pattern reads a short number or a date as the ad's while the name has another
+    long number that isn't a date.
 
 ## Other rules
 - The advertisement is one decimal serial number in the name, which the survey guesses and shows, and
@@ -50,11 +52,12 @@ None.
   pattern, and an earlier number in it isn't tried instead. Many such names, as with UUIDs, can keep
   a loose pattern that they look like from being learned.
 - A name fits a pattern if it matches as far as the ad's number, whatever follows, unless rule 7 or
-  README.md's rule for partial matches forbids it. What varies is shown for the names that fit all
+  one of README.md's "Doubtful readings" forbids it. What varies is shown for the names that fit all
   of it, and ignores strays of up to 1%.
 - A name that fits no pattern has no ad, so rule 3 doesn't keep it with any other.
-- The rule for partial matches has no say in which patterns are learned. So `c104_207_20260314.png`
-  may be a misfit, but that doesn't make its category an ad's number.
+- The rules for partial matches, and for short numbers and dates, have no say in which patterns and
+  rivals are found. So `c104_207_20260314.png` may be a misfit, but that doesn't make its category
+  an ad's number. A learned pattern that reads no name is still shown, and is in the plan.
 - The same number is the same ad in every pattern, and leading zeros don't count. A number with too
   few digits for a scheme is padded with zeros in front. A name whose ad number needs over 63 bits
   fits no pattern.

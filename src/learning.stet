@@ -309,13 +309,9 @@ pub fn learn(names: [List<u8>]) -> List<Pattern> {
   learned
 }
 
-fn whole_fits(pattern: Pattern, names: [List<u8>]) -> List<Pieces> {
-  names.filter(name => pattern.fits_whole(name)).map(name => cut_up(name))
-}
-
 // Shows the names that fit all of the pattern, with a # for each digit that varies among them.
 pub fn varying_positions(pattern: Pattern, names: [List<u8>]) -> Text {
-  group = whole_fits(pattern, names)
+  group = names.filter(name => pattern.reads_whole(name)).map(name => cut_up(name))
   if group.is_empty() { return "" }
   var mask = ""
   for place, field in pattern.fields {
@@ -341,7 +337,7 @@ pub fn rival_pattern(pattern: Pattern, names: [List<u8>]) -> Pattern? {
   claim if pattern.origin is :given { result is none }
 
   if pattern.origin is :given { return none }
-  group = whole_fits(pattern, names)
+  group = names.filter(name => pattern.fits_whole(name)).map(name => cut_up(name))
   for place, field in pattern.fields {
     if field.role is :n and is_rival(group, place) {
       var fields = copy pattern.fields

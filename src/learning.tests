@@ -98,7 +98,10 @@ test "numbers that are too large to read make no pattern" {
 
 test "any names can be learned from" (names: List<List<u8>>) {
   for pattern in learn(names + names + names) {
-    expect not varying_positions(pattern, names).is_empty()
+    whole = names.filter(name => pattern.fits_whole(name))
+    expect not whole.is_empty()
+    expect varying_positions(pattern, names).is_empty()
+      == whole.all(name => patterns.read_name([pattern], name) is none)
   }
 }
 
@@ -201,7 +204,12 @@ test "the long numbers in hashes don't vouch for a loose pattern" {
 
 // Whether each of these names, with its ad's number, is read rightly in a folder of `usual` ones.
 fn are_read_among(usual: [Text], rare: [(Text, Int)]) -> Bool {
-  found = learn(as_bytes(usual + rare.map(((name, _)) => name)))
+  names = as_bytes(usual + rare.map(((name, _)) => name))
+  var found = learn(names)
+  for edit pattern in found {
+    if rival_pattern(pattern, names) is not none { pattern.origin = :contested }
+  }
+
   rare.all(((name, ad)) => patterns.read_name(found, name)?.1.serial == ad)
 }
 
@@ -324,10 +332,14 @@ test "older and newer ads keep their numbers, beside a width or a time of the us
 test "a few prices in the oldest ads' titles aren't taken for their numbers" {
   old_ads = List.filled_by(100, i => {
     price = if i % 10 == 0 { 40_000 + i } else { 50 }
-    ("{500 + i}-{word(i)}-{price}.jpg", 500 + i)
+    "{500 + i}-{word(i)}-{price}.jpg"
   })
 
-  expect are_read_among(thumbnails(), old_ads)
+  // A name with a long price is too doubtful to read.
+  found = learn(as_bytes(thumbnails() + old_ads))
+  for i, name in old_ads {
+    expect patterns.read_name(found, name)?.1.serial == if i % 10 == 0 { none } else { 500 + i }
+  }
 }
 
 test "a pattern's own names aren't categories because a wider pattern fits them too" {

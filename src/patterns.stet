@@ -35,7 +35,13 @@ pub data Pattern { fields: List<Field>, ending: Gap, origin: Origin }
 
 // A name that matches a pattern as far as its ad's number. If it isn't whole, it differs after
 // that.
-pub data Fit { picture: Picture, is_whole: Bool, fixed_bytes: Size, ad_start: Size }
+pub data Fit {
+  picture: Picture,
+  is_whole: Bool,
+  matched_fields: Size,
+  fixed_bytes: Size,
+  ad_start: Size,
+}
 
 // Where the text that starts at `at` ends.
 pub fn gap_end(name: [u8], at: Int) -> Int { at + name[at..].find_in_or_end(digits) }
@@ -68,10 +74,19 @@ fn has_long_number_after(name: [u8], at: Size) -> Bool {
 fn short_value(number: [u8]) -> Int { number.to_int() else panic("a few digits fit in an Int") }
 
 // The year, month and day in a number that's wide enough for a date.
-pub fn date_parts(number: [u8]) -> (Int, Int, Int) {
+fn date_parts(number: [u8]) -> (Int, Int, Int) {
   require number.size >= 8
 
   (short_value(number[..4]), short_value(number[4..6]), short_value(number[6..8]))
+}
+
+// Whether the number is eight digits that give a real day, in a year that a picture could be from.
+pub fn is_day(number: [u8]) -> Bool {
+  claim result == is_real_day(number)
+
+  if number.size != 8 { return false }
+  (year, month, day) = date_parts(number)
+  pictures.first_year <= year <= pictures.last_year and time.Date.of(year, month, day) is not none
 }
 
 fn Gap.accepts(self, text: [u8]) -> Bool {
@@ -102,13 +117,16 @@ spec fn is_before_hashes(name: [u8], serial: Int) -> Bool {
 // Whatever follows the ad's number may differ from the pattern, so that an unusual picture, such as
 // ad12_plan.png, still goes with the rest of its ad. But a number that's inside or after a hash
 // may match by chance, so it's read only if the user's own pattern matches the whole name.
-// `read_name` may still refuse a partial match. That isn't done here, since learning needs to see
+// `read_name` may still refuse a doubtful match. That isn't done here, since learning needs to see
 // which number a pattern would read.
 pub fn Pattern.fit(self, name: [u8]) -> Fit? {
   // It reads the number at the ad's place, and refuses only the names that don't match.
   claim result?.picture.serial == @ad_number(name)
   claim if result is some(fit) { fit.is_whole == @matches_whole(name) }
   claim if result is some(fit) { fit.ad_start == number_start(name, @ad_place()) }
+  claim if result is some(fit) {
+    @matches_first(name, fit.matched_fields) and not @matches_first(name, fit.matched_fields + 1)
+  }
 
   claim if result is some(fit) {
     (@origin is :given and fit.is_whole) or is_before_hashes(name, fit.picture.serial)
@@ -151,7 +169,7 @@ pub fn Pattern.fit(self, name: [u8]) -> Fit? {
     matched == @fields.size and gap_end(name, at) == name.size and @ending.accepts(name[at..])
   picture = Picture { serial: try serial, date: time.Date.of(year, month, day) }
   if not (@origin is :given and is_whole) and hashes.begins_by(name, serial_start) { return none }
-  Fit { picture, is_whole, fixed_bytes, ad_start: serial_start }
+  Fit { picture, is_whole, matched_fields: matched, fixed_bytes, ad_start: serial_start }
 }
 
 pub fn Pattern.fits_whole(self, name: [u8]) -> Bool { @fit(name) is some(fit) and fit.is_whole }
@@ -161,11 +179,62 @@ fn Fit.has_likelier_ad(self, name: [u8]) -> Bool {
   @picture.serial < lowest_long and has_long_number_after(name, @ad_start)
 }
 
-// Returns the position of the pattern that reads the name, and what it says. That's the first which
-// fits all of it. Or else, of the partial matches that aren't in doubt, it's the one whose fixed
-// text matches the most.
+// Whether the name has a long number that isn't a date, given how many of the fields it matches.
+fn Pattern.has_long_non_date(self, name: [u8], matched_fields: Size) -> Bool {
+  claim if @matches_first(name, matched_fields) and not @matches_first(name, matched_fields + 1) {
+    result == any place in 0..name.size { @has_likely_ad_at(name, place) }
+  }
+
+  var at = 0
+  for place in 0..name.size {
+    invariant at == gap_start(name, place)
+    invariant if @matches_first(name, matched_fields) {
+      every earlier in 0..place { not @has_likely_ad_at(name, earlier) }
+    }
+
+    start = gap_end(name, at)
+    prove start == number_start(name, place)
+    if start == name.size {
+      prove every later in place..name.size { number_start(name, later) == name.size } by {
+        numbers_run_out(name, place, later)
+      }
+
+      break
+    }
+
+    at = number_end(name, start)
+    prove at == run_end(name, start, true)
+    if place < matched_fields and @fields[place].role is :date { continue }
+    if is_long(name, start) and not is_day(name[start..at]) { return true }
+  }
+
+  false
+}
+
+// A guess that suits most names may land on a picture's place or a date in others, as
+// `{ad}_{n}.jpg` does in 20250101_41007.jpg. If it has a rival, the report asks the user instead.
+fn Pattern.is_wrong_guess(self, name: [u8], fit: Fit) -> Bool {
+  claim if @fit(name) == fit {
+    result == (@origin is :learned and @overlooks_long_number(name))
+  }
+
+  @origin is :learned
+    and (fit.picture.serial < lowest_long
+      or is_day(name[fit.ad_start..number_end(name, fit.ad_start)]))
+    and @has_long_non_date(name, fit.matched_fields)
+}
+
+// Whether the name matches all of the pattern, and `read_name` wouldn't refuse it.
+pub fn Pattern.reads_whole(self, name: [u8]) -> Bool {
+  @fit(name) is some(fit) and fit.is_whole and not @is_wrong_guess(name, fit)
+}
+
+// Returns the position of the pattern that reads the name, and what it says. Of the matches that
+// aren't in doubt, that's the first whole one, or else the one whose fixed text matches the most.
 pub fn read_name(patterns: [Pattern], name: [u8]) -> (Int, Picture)? {
   claim never allocates
+
+  claim if result is some((index, _)) { 0 <= index < patterns.size }
 
   // A name is refused only if it fits none of them.
   claim if result is none {
@@ -187,7 +256,7 @@ pub fn read_name(patterns: [Pattern], name: [u8]) -> (Int, Picture)? {
 
   // The first that fits the whole name wins.
   claim every at, pattern in patterns {
-    if pattern.matches_whole(name) and pattern.ad_number(name) is not none {
+    if pattern.matches_whole(name) and not pattern.refuses(name) {
       result is some((index, _)) and index <= at and patterns[index].matches_whole(name)
     }
   }
@@ -205,6 +274,7 @@ pub fn read_name(patterns: [Pattern], name: [u8]) -> (Int, Picture)? {
     }
 
     fit = pattern.fit(name) else continue
+    if pattern.is_wrong_guess(name, fit) { continue }
     if fit.is_whole { return (index, fit.picture) }
     if fit.fixed_bytes > most_fixed and not fit.has_likelier_ad(name) {
       best = (index, fit.picture)

@@ -1,5 +1,4 @@
 // Guesses what each number in a kind of name means, from the values that it takes.
-import time
 import ./patterns { Role }
 import ./pictures
 import ./positions
@@ -28,9 +27,7 @@ fn is_within(number: [u8], low: Int, high: Int) -> Bool {
 }
 
 fn is_date(number: [u8]) -> Bool {
-  if not patterns.can_have_width(:date, number.size) { return false }
-  (year, month, day) = patterns.date_parts(number)
-  pictures.first_year <= year <= pictures.last_year and time.Date.of(year, month, day) is not none
+  patterns.can_have_width(:date, number.size) and patterns.is_day(number[..8])
 }
 
 fn is_clock(number: [u8]) -> Bool {
