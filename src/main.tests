@@ -1460,3 +1460,20 @@ test "a pattern that has a rival still reads a short number beside a long one" w
       """
   })
 }
+
+test "a few avatars don't hide the ads' step" with scenarios {
+  ads = List.filled_by(3200, i => "ad{41_000 + i / 8 * 10}_{1 + i % 8}.jpg")
+  avatars = List.filled_by(58, i => "avatar_{41_003 + 70 * i}.jpg")
+  with_photos(ads + avatars, () => {
+    ran = run_command("photos --arrivals 65000 --plan")
+    expect ran.exit_code == 0 and ran.stderr.contains("Their numbers rise by 10 from 44990.\n")
+    expect ran.stderr.ends_with("ignore ad numbers above 44990, as in avatar_44993.jpg.\n")
+    expect ran.stdout == """
+      foldersplit plan 1
+      scheme remainder by 31
+      learned ad\{ad}_\{n}.jpg
+      learned avatar_\{ad}.jpg
+
+      """
+  })
+}
