@@ -79,6 +79,29 @@ test "the survey foresees what happens when the site's step has grown" (
   }
 }
 
+type AlbumSize = Int where 1 <= it <= 12
+type Spacing = Int where 1 <= it <= 7
+
+test "the survey foresees where new pictures go, whichever ads have strays among them" (
+  start: Start,
+  ads: AdCount,
+  per_ad: AlbumSize,
+  spacing: Spacing,
+) {
+  doubled = List.filled_by(2 * ads * per_ad, i => start + i / per_ad * 10)
+  (today, coming) = (doubled[..ads * per_ad], doubled[ads * per_ad..])
+  for i, serial in today { Fs.files["photos/ad{serial}_{i % per_ad}.jpg"] = [] }
+  for i in 0..(today.size - 1) / 19 {
+    Fs.files["photos/ad{start + (ads - 1 - i * spacing % ads) * 10 + 3}_{i % per_ad}.jpg"] = []
+  }
+
+  found = run("photos", Request { given: [], limit: 100, arrival_count: coming.size })
+  advice = found.advice else panic("there are ads")
+  expect advice.coming.step == 10 and advice.coming.newest == today.last()
+  last_digit = advice.outcomes.first_where(outcome => outcome.tally.scheme == :suffix(1))
+  expect last_digit?.most_arriving() == model_fullest(:suffix(1), coming)
+}
+
 fn listing(names: [Str]) -> FileInfo.read_names {
   :ok(names.map(name => unix.Entry { name: name.bytes, kind: :file }))
 }

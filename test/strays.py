@@ -26,3 +26,8 @@ os.mkdir("ads")
 fill(ads, range(len(ADS)))
 report = survey_with([f"ads/avatar_{number}.jpg" for number in range(550_003, 600_000, 13)])
 assert "Their numbers rise by 10 from 599990." in report, report
+
+# These are in 4.99% of the names. Each style has a sample of its own, where they may be in more.
+for style in ["avatar", "face", "logo", "user"]:
+    report = survey_with([f"ads/{style}_{number}.jpg" for number in range(390_003, 600_000, 10)])
+    assert "Their numbers rise by 10 from 599990." in report, report
