@@ -20,6 +20,7 @@ None.
 12. Naming a scheme changes no pattern, figure or verdict in the tables, and no warning.
 13. No plan's learned pattern reads a short number or a date as the ad's while the name has another
     long number that isn't a date.
+14. A few strays among my ads don't hide their step.
 
 ## Other rules
 - The advertisement is one decimal serial number in the name, which the survey guesses and shows, and
@@ -75,7 +76,8 @@ None.
 - The last day is the latest among the newest 25 ads, leaving out a few that are over a week ahead of
   the rest. If half of those ads have no date, new ones are projected to have none.
 - Numbers far above the rest are strays, and not the newest, if they're in under 5% of the names.
-  So are numbers that are off the usual step. With no projection, there's no warning about them.
+  So are numbers that are off the usual step, wherever they lie. Misfits don't count among those
+  names. With no projection, there's no warning about strays.
 - A scheme is lopsided if its fullest folder will have over 1.5 times the average.
 - Of the schemes that fit, the best isn't lopsided, then spreads new pictures over several folders,
   then has the fewest folders, then isn't a prefix, and then has the smallest fullest folder.

@@ -152,7 +152,8 @@ pub fn run(path: Path, request: Request) -> Survey {
   name_count = max(sample.distinct_count(), request.arrival_count else 0)
 
   tried = schemes.candidates(digit_mask, name_count, has_dates)
-  site = numbering.learn(sampled.map(picture => picture.serial))
+  is_sample = sample.distinct_count() > names.size
+  site = numbering.learn(sampled.map(picture => picture.serial), is_sample)
   Counted { census, growth, subfolders } = count_names(folder, known, tried, site)
 
   advice = growth?.project(request.arrival_count)

@@ -2,7 +2,7 @@
 // an ad has, and how many come in a day.
 import time
 import ./arrivals { Arrivals, Count, Pace }
-import ./numbering { Numbering }
+import ./numbering { Numbering, newest_count }
 import ./pictures { Picture }
 import ./samples { Sample }
 import ./schemes { Scheme }
@@ -12,9 +12,6 @@ const ad_sample_capacity = 32_768
 
 // Whole weeks, so that weekends weigh as they should.
 const recent_days = 28
-
-// This many ads' numbers share a factor by chance in under one folder in ten million.
-const newest_count = 25
 
 const by_day = Scheme.date(:day)
 
