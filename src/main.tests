@@ -1477,3 +1477,98 @@ test "a few avatars don't hide the ads' step" with scenarios {
       """
   })
 }
+
+test "numbers that start again each year get a warning" with scenarios {
+  names = List.filled_by(
+    1200,
+    i => "{2025 + i / 600}{(1 + i % 600 / 50).zero_pad(2)}15_{1 + i % 600}_1.jpg",
+  )
+  with_photos(names, () => {
+    ran = run_command("photos")
+    expect ran.exit_code == 0 and ran.stderr == ""
+    expect ran.stdout == """
+      Examined 1,200 names.
+
+      names  pattern              what varies (#)
+      1,200  \{date}_\{ad}_\{n}.jpg  202###15_###_1.jpg
+
+      Every name fits a pattern.
+
+      Later means after 1,200 more pictures, for about 600 ads.
+      Their numbers rise by 1 from 600.
+      They come at 50 pictures in 28 days, after 2026-12-15.
+
+      Schemes use the ad's number or date. A folder is overfull above 10,000 files.
+                                 empty  fullest  empty  fullest  most new
+      scheme            folders    now      now  later    later    in one  verdict
+      first digit            10      1      222      1      624       402  fits, but lopsided
+      first 2 digits        100      1       22      1      222       200  fits, but lopsided
+      last digit             10      0      120      0      240       120  fits
+      last 2 digits         100      0       12      0       24        12  fits
+      last 3 digits       1,000    400        2      0        4         2  fits, but lopsided
+      remainder by 16        16      0       76      0      150        76  fits
+      remainder by 31        31      0       40      0       78        40  fits
+      remainder by 64        64      0       20      0       38        20  fits
+      remainder by 97        97      0       14      0       26        14  fits
+      remainder by 256      256      0        6      0       10         6  fits
+      remainder by 499      499      0        4      0        6         4  fits
+      remainder by 997      997    397        2      0        4         2  fits, but lopsided
+      date, by year           2      0      600      0      652       652  may split an ad
+      date, by month         24      0       50      0       80        56  may split an ad
+      date, by day          700    676       50    747       50         2  may split an ad
+
+      Recommended: last digit
+        Now: 10 folders, 0 empty. The fullest is 0/, with 120 files.
+        Later: 10 folders, 0 empty. The fullest is 0/, with 240 files.
+        For example, 20260115_10_1.jpg goes in 0/.
+
+      Warning: the ads' numbers don't rise with their dates, so don't rely on the later figures.
+
+      """
+  })
+}
+
+test "rising numbers get no warning, though one picture in twenty was added later" with scenarios {
+  first = List.filled_by(380, i => "202502{10 + i / 20}_{41_000 + i}_1.jpg")
+  later = List.filled_by(20, i => "202502{19 + i / 2}_{41_000 + 3 * i}_2.jpg")
+  with_photos(first + later, () => {
+    ran = run_command("photos")
+    expect ran.exit_code == 0 and ran.stderr == ""
+    expect ran.stdout == """
+      Examined 400 names.
+
+      names  pattern              what varies (#)
+        400  \{date}_\{ad}_\{n}.jpg  202502##_41###_#.jpg
+
+      Every name fits a pattern.
+
+      Later means after 400 more pictures, for about 380 ads.
+      Their numbers rise by 1 from 41379.
+      They come at 400 pictures in 19 days, after 2025-02-28.
+
+      Schemes use the ad's number or date. A folder is overfull above 10,000 files.
+                                 empty  fullest  empty  fullest  most new
+      scheme            folders    now      now  later    later    in one  verdict
+      first digit            10      9      400      9      800       400  fits, but lopsided
+      first 2 digits        100     99      400     99      800       400  fits, but lopsided
+      digit 3                10      6      120      2      120       105  fits
+      digits 3 to 4         100     62       14     24       14        11  fits, but lopsided
+      last digit             10      0       40      0       80        40  fits
+      last 2 digits         100      0        5      0       10         5  fits
+      remainder by 16        16      0       26      0       52        26  fits
+      remainder by 31        31      0       14      0       27        14  fits
+      remainder by 64        64      0        7      0       14         7  fits
+      remainder by 97        97      0        5      0       10         5  fits
+      remainder by 256      256      0        3      0        5         3  fits, but lopsided
+      date, by year           1      0      400      0      800       400  fits
+      date, by month          1      0      400      0      400       400  fits
+      date, by day           19      0       22      0       22        22  may split an ad
+
+      Recommended: last digit
+        Now: 10 folders, 0 empty. The fullest is 0/, with 40 files.
+        Later: 10 folders, 0 empty. The fullest is 0/, with 80 files.
+        For example, 20250219_41198_1.jpg goes in 8/.
+
+      """
+  })
+}
