@@ -29,7 +29,8 @@ None.
 - The projection looks ahead until `--arrivals` more pictures have come, which by default is as many
   as there are now.
 - The projection assumes that the ads' numbers rise. If the names' dates show otherwise, as when
-  numbers start again each day, the report warns of it.
+  numbers start again each day or year, the report warns of it, by README.md's rule. It doesn't if
+  they rise, and one picture in twenty is added later to an old ad.
 - If the second reading finds no names, the report has no warnings.
 - Dates are those written in the names. A file's time can't be worked out from its name, so the site
   couldn't find a picture by it.

@@ -93,15 +93,23 @@ pub fn learn(serials: [Serial], is_sample: Bool = false) -> Numbering? {
   Numbering { step, anchor: usual[0], top: sorted[top], reach }
 }
 
-// Whether the dates show that the numbers don't rise, as when they start again each day. If they
-// did rise, the latest quarter of the pictures would have higher numbers than the earliest.
+// The most of these numbers that can be kept, in their order, so that none is below an earlier one.
+fn rising_count(serials: [Serial]) -> Int {
+  // For each count, the lowest number that so many can end with.
+  var ends = List<Serial>()
+  for serial in serials {
+    at = ends.partition_point(end => end <= serial)
+    if at == ends.size { ends.push(serial) } else { ends[at] = serial }
+  }
+
+  ends.size
+}
+
+// Whether the dates show that the numbers don't rise, as when they start again each day. Up to a
+// tenth of the pictures may be out of order, since some are added to old ads, or are strays.
 pub fn is_out_of_date_order(sampled: [Picture]) -> Bool {
   dated = sampled
     .filter_map(picture => picture.date.map(date => (date.day_number(), picture.serial)))
     .sorted()
-  quarter = dated.size / 4
-  if quarter == 0 or dated[quarter - 1].0 == dated[dated.size - quarter].0 { return false }
-  early = dated.first_items(quarter).map(((_, serial)) => serial).sorted()
-  late = dated.last_items(quarter).map(((_, serial)) => serial).sorted()
-  late[quarter / 2] < early[quarter * 3 / 4]
+  rising_count(dated.map(((_, serial)) => serial)) * 10 < dated.size * 9
 }
