@@ -24,15 +24,6 @@ spec fn gap_start(name: [u8], place: Int) -> Int {
 
 spec fn number_start(name: [u8], place: Int) -> Int { run_end(name, gap_start(name, place), false) }
 
-// A name that has no number at one place has none at a later one.
-proof fn numbers_run_out(name: [u8], place: Int, later: Int) {
-  require 0 <= place <= later and number_start(name, place) == name.size
-  decreases later - place
-  claim number_start(name, later) == name.size
-
-  if later > place { numbers_run_out(name, place, later - 1) }
-}
-
 spec fn gap_at(name: [u8], place: Int) -> [u8] {
   name[gap_start(name, place)..number_start(name, place)]
 }

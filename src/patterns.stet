@@ -195,10 +195,7 @@ fn Pattern.has_long_non_date(self, name: [u8], matched_fields: Size) -> Bool {
     start = gap_end(name, at)
     prove start == number_start(name, place)
     if start == name.size {
-      prove every later in place..name.size { number_start(name, later) == name.size } by {
-        numbers_run_out(name, place, later)
-      }
-
+      prove every later in place..name.size { number_start(name, later) == name.size }
       break
     }
 
