@@ -1,4 +1,6 @@
 # Reviews
+Bugs 1, 2, 3, 5 and 6 have been fixed since, within the limits that README.md gives under "Doubtful
+readings". Bugs 4 and 7 are open.
 
 ## 2027-01-09, of 3780364
 **Tried,** with the built program: about 30 styles of name whose true ads were known; 20,000 random
