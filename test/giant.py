@@ -75,6 +75,15 @@ def eighth_with_same_sample(style):
     return {index for index in range(SIZE) if xxh64(style(index).encode()) < 2**64 // 8}
 
 
+def eighth_with_full_sample_of_ads(style):
+    # The program keeps at most 32,768 ads' numbers, and an even eighth of the mostly misfits has
+    # only 25,000. This one has 35,000, and still has the lowest hashes, and more misfits than ads.
+    def share(index):
+        return 0.175 if index % 3 == 0 else 0.1
+
+    return {index for index in range(SIZE) if xxh64(style(index).encode()) < 2**64 * share(index)}
+
+
 def check_memory(style, choose_eighth):
     # The small folder has the large one's range of numbers and dates. With as many arrivals, both
     # surveys try the same schemes, and differ only in the number of files.
@@ -100,7 +109,7 @@ shutil.rmtree("dated")
 assert "Every name fits a pattern." in check_memory(hashed, eighth_with_same_sample)
 shutil.rmtree("hashed")
 
-report = check_memory(mostly_misfits, eighth_with_same_sample)
+report = check_memory(mostly_misfits, eighth_with_full_sample_of_ads)
 assert number(report, r"([\d,]+) names fit no pattern") > SIZE * 0.6
 assert "No scheme is recommended, since most names fit no pattern." in report
 shutil.rmtree("mostly_misfits")
