@@ -11,6 +11,9 @@ const fewest_names = 3
 // A model, a year, a width or a camera's number is seldom this large.
 const short_below = 10_000
 
+// Digits in random text seldom make a number this large.
+const lowest_likely_serial = 100
+
 // Most of a site's ad numbers are within this factor of its middle one.
 const ad_spread = 4
 
@@ -177,7 +180,7 @@ fn kinds_by_size(group: [Pieces], guessed: Int, middle_ad: Int, name_count: Int)
     placed += names.size
 
     // If no text tells two kinds apart, the larger one's pattern reads both.
-    if kinds.any(larger => larger.pattern.fits_whole(names[0].name)) { continue }
+    if kinds.any(larger => larger.pattern.covers(names[0].name)) { continue }
     pattern = pattern_of(names, ad)
     kinds.push(Kind { names, pattern })
   }
@@ -203,18 +206,20 @@ fn kinds_in(take group: List<Pieces>, usual: UsualAds?, name_count: Int) -> List
   [Kind { names: group, pattern }]
 }
 
-fn has_long_serial(pattern: Pattern, name: [u8]) -> Bool {
-  pattern.fit(name) is some(fit) and fit.picture.serial >= 100
-}
-
 // Random text has digits here and there, which a loose pattern would take for an ad's number. The
-// dropped names that look like the pattern can count against it too. Otherwise the few UUIDs whose
-// first word isn't recognized as a hash would seem to have serial numbers.
-fn has_long_serials(pattern: Pattern, group: [Pieces], dropped: [List<u8>]) -> Bool {
-  trusting = Pattern { ..pattern, origin: :given }
-  against = dropped.count(name => trusting.fits_whole(name) and not has_long_serial(trusting, name))
-  long = group.count(pieces => has_long_serial(pattern, pieces.name))
-  long * 10 >= (group.size + against) * 9
+// dropped names that match all of it count against it too, hash or not. Otherwise the few UUIDs
+// whose first word isn't recognized as a hash would seem to have serial numbers.
+fn reads_serial_numbers(pattern: Pattern, group: [Pieces], dropped: [List<u8>]) -> Bool {
+  likely = group.count(
+    pieces => pattern.match_for_learning(pieces.name) is some(found)
+      and found.picture.serial >= lowest_likely_serial
+  )
+  against = dropped.count(
+    name => pattern.match_name(name) is some(found)
+      and found.is_whole
+      and found.picture.serial < lowest_likely_serial
+  )
+  likely * 10 >= (group.size + against) * 9
 }
 
 // Names with the same count of numbers make a loose pattern, which suits those that have the ad's
@@ -231,7 +236,7 @@ fn loose_patterns(
   for group in take groups {
     if learned.is_empty() and group.size * 100 < name_count { break }
     for kind in kinds_in(group, usual, name_count) {
-      if has_long_serials(kind.pattern, kind.names, dropped) { learned.push(kind.pattern) }
+      if reads_serial_numbers(kind.pattern, kind.names, dropped) { learned.push(kind.pattern) }
     }
   }
 
@@ -239,8 +244,8 @@ fn loose_patterns(
 }
 
 fn reads_alike(first: Pattern, second: Pattern, name: [u8]) -> Bool {
-  first.fits_whole(name)
-    and second.fits_whole(name)
+  first.covers(name)
+    and second.covers(name)
     and first.fields.map(field => field.role) == second.fields.map(field => field.role)
 }
 
@@ -251,14 +256,16 @@ fn takes_category_for_ad(pattern: Pattern, usual: Pattern, names: [List<u8>]) ->
   if place >= ad_place(usual) { return false }
   var categories = Set<List<u8>>()
   for name in names {
-    if usual.fits_whole(name) and not pattern.fits_whole(name) {
+    if usual.covers(name) and not pattern.covers(name) {
       categories.add(cut_up(name).number(place))
     }
   }
 
-  own = names.filter(name => pattern.fits_whole(name))
-  mistaken =
-    own.count(name => categories.has(cut_up(name).number(place)) and usual.fit(name) is not none)
+  own = names.filter(name => pattern.covers(name))
+  mistaken = own.count(
+    name => categories.has(cut_up(name).number(place))
+      and usual.match_for_learning(name) is not none
+  )
   positions.is_nearly_all(mistaken, own.size)
 }
 
@@ -268,7 +275,7 @@ fn drop_category_patterns(edit learned: List<Pattern>, names: [List<u8>]) {
   claim every pattern in learned { (old learned).has(pattern) }
 
   if learned.all(pattern => ad_place(pattern) == ad_place(learned[0])) { return }
-  usual = learned.max_by(pattern => names.count(name => pattern.fits_whole(name)))
+  usual = learned.max_by(pattern => names.count(name => pattern.covers(name)))
     else panic("some patterns differ")
   learned.retain(pattern => not takes_category_for_ad(pattern, usual, names))
 }
@@ -285,7 +292,7 @@ pub fn learn(names: [List<u8>]) -> List<Pattern> {
   var alike = common_groups(numbered.group_by(pieces => pieces.shape()), names.size)
   alike.truncate(max_exact_patterns)
   exact = alike.map(group => pattern_of(group, guess_place(group)))
-  var rest = numbered.filter(pieces => not exact.any(pattern => pattern.fits_whole(pieces.name)))
+  var rest = numbered.filter(pieces => not exact.any(pattern => pattern.covers(pieces.name)))
   dropped += drop_misread(edit rest, names.size, pieces => pieces.number_count())
   similar = common_groups(rest.group_by(pieces => pieces.number_count()), names.size)
   usual = find_usual_ads(alike, similar)
@@ -297,7 +304,7 @@ pub fn learn(names: [List<u8>]) -> List<Pattern> {
     Kind { names: own, pattern } = kinds_in(group, usual, names.size)[0]
 
     // A pattern reads none of its own names if their ads' numbers are too large.
-    if not own.any(pieces => pattern.fits_whole(pieces.name)) { continue }
+    if not own.any(pieces => pattern.covers(pieces.name)) { continue }
 
     // A popular title doesn't need a pattern of its own.
     is_covered = loose.any(wider => reads_alike(wider, pattern, own[0].name))
@@ -311,7 +318,7 @@ pub fn learn(names: [List<u8>]) -> List<Pattern> {
 
 // Shows the names that fit all of the pattern, with a # for each digit that varies among them.
 pub fn varying_positions(pattern: Pattern, names: [List<u8>]) -> Text {
-  group = names.filter(name => pattern.reads_whole(name)).map(name => cut_up(name))
+  group = names.filter(name => pattern.fits_whole(name)).map(name => cut_up(name))
   if group.is_empty() { return "" }
   var mask = ""
   for place, field in pattern.fields {
@@ -337,7 +344,7 @@ pub fn rival_pattern(pattern: Pattern, names: [List<u8>]) -> Pattern? {
   claim if pattern.origin is :given { result is none }
 
   if pattern.origin is :given { return none }
-  group = names.filter(name => pattern.fits_whole(name)).map(name => cut_up(name))
+  group = names.filter(name => pattern.covers(name)).map(name => cut_up(name))
   for place, field in pattern.fields {
     if field.role is :n and is_rival(group, place) {
       var fields = copy pattern.fields

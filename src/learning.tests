@@ -98,7 +98,7 @@ test "numbers that are too large to read make no pattern" {
 
 test "any names can be learned from" (names: List<List<u8>>) {
   for pattern in learn(names + names + names) {
-    whole = names.filter(name => pattern.fits_whole(name))
+    whole = names.filter(name => pattern.covers(name))
     expect not whole.is_empty()
     expect varying_positions(pattern, names).is_empty()
       == whole.all(name => patterns.read_name([pattern], name) is none)
@@ -141,7 +141,9 @@ test "names that have no number before a hash teach no more than words do" (
     names.map(name => if drawn.numbers_in(name)[0].is_past_hash { "word" } else { name })
   hashed = names.filter(name => drawn.numbers_in(name)[0].is_past_hash)
   plain = learned(as_words)
-  if plain.any(text => hashed.any(name => patterns.parse(text).fits_whole(name))) {
+  if plain.any(
+    text => hashed.any(name => patterns.parse(text).match_name(name)?.is_whole == true)
+  ) {
     // They may count against a loose pattern that they look like, but they never make one.
     expect learned(names).all(text => plain.has(text) or not text.has('*'))
   } else {

@@ -1,5 +1,5 @@
-// What it means for a name to fit a pattern, for the claims in patterns.stet. A name's numbers have
-// places from 0, and each has a gap before it.
+// What it means for a name to match a pattern, for the claims. A name's numbers have places from
+// 0, and each has a gap before it.
 part of patterns
 
 // Where the run of digits, or of other bytes, that starts at `from` ends.
@@ -60,15 +60,9 @@ pub spec fn Pattern.matches_whole(self, name: [u8]) -> Bool {
 
 spec fn Pattern.ad_place(self) -> Int { @fields.find_where(field => field.role is :ad) else 0 }
 
-// Whether the name's number at the ad's place is inside or after a hash.
-pub spec fn Pattern.has_ad_past_hash(self, name: [u8]) -> Bool {
-  hashes.is_in_or_after(name, number_start(name, @ad_place()))
-}
-
-// The ad's number, or none if the name doesn't match that far, or the number can't be read.
+// The ad's number, or none if the name doesn't match that far, or the number needs over 63 bits.
 pub spec fn Pattern.ad_number(self, name: [u8]) -> Int? {
   if not @matches_first(name, @ad_place() + 1) { return none }
-  if @has_ad_past_hash(name) and not (@origin is :given and @matches_whole(name)) { return none }
   number = try parsed_int(number_at(name, @ad_place()))
   if number < 1 << 63 { number } else { none }
 }
@@ -82,18 +76,6 @@ spec fn is_long_at(name: [u8], start: Int) -> Bool {
     and not hashes.is_in_or_after(name, start)
 }
 
-spec fn has_long_after(name: [u8], at: Int) -> Bool {
-  any start in at + 1..name.size { is_long_at(name, start) }
-}
-
-// Whether the name matches only part of the pattern, and has a likelier ad's number further on.
-spec fn Pattern.is_doubtful(self, name: [u8]) -> Bool {
-  not @matches_whole(name)
-    and @ad_number(name) is some(serial)
-    and serial < 10_000
-    and has_long_after(name, number_start(name, @ad_place()))
-}
-
 spec fn is_real_day(number: [u8]) -> Bool {
   number.size == 8
     and parsed_int(number[..4]) is some(year)
@@ -103,26 +85,4 @@ spec fn is_real_day(number: [u8]) -> Bool {
     and 1 <= month <= 12
     and 1 <= day <= 31
     and time.Date.of(year, month, day) is not none
-}
-
-spec fn Pattern.has_date_at(self, name: [u8], place: Int) -> Bool {
-  is_real_day(number_at(name, place))
-    or (0 <= place and @matches_first(name, place + 1) and @fields[place].role is :date)
-}
-
-spec fn Pattern.has_likely_ad_at(self, name: [u8], place: Int) -> Bool {
-  is_long_at(name, number_start(name, place)) and not @has_date_at(name, place)
-}
-
-// Whether the number at the ad's place is short or a date, while another is long and isn't a date.
-pub spec fn Pattern.overlooks_long_number(self, name: [u8]) -> Bool {
-  @ad_number(name) is some(serial)
-    and (serial < 10_000 or @has_date_at(name, @ad_place()))
-    and any place in 0..name.size { place != @ad_place() and @has_likely_ad_at(name, place) }
-}
-
-spec fn Pattern.refuses(self, name: [u8]) -> Bool {
-  @ad_number(name) is none
-    or @is_doubtful(name)
-    or (@origin is :learned and @overlooks_long_number(name))
 }

@@ -1,6 +1,12 @@
 // A name is a row of numbers with text around them. A pattern, such as `ad{ad}_{n}.jpg`, says what
 // that text is and what each number means.
-part matching, notation
+//
+// A name can stand to a pattern in three ways:
+// - It *matches* if its text and its numbers' widths are right, as far as the ad's number. The
+//   match is *whole* if they're right to the end.
+// - It *fits* if it matches, and none of the three rules in refusals.stet refuses it.
+// - For learning, the pattern *covers* it if the match is whole, and isn't past a hash.
+part matching, notation, refusals
 
 import system
 import time
@@ -33,9 +39,7 @@ pub type Origin = given | learned | contested
 pub data Pattern { fields: List<Field>, ending: Gap, origin: Origin }
   where fields.count(field => field.role is :ad) == 1
 
-// A name that matches a pattern as far as its ad's number. If it isn't whole, it differs after
-// that.
-pub data Fit {
+pub data Match {
   picture: Picture,
   is_whole: Bool,
   matched_fields: Size,
@@ -56,19 +60,6 @@ pub fn is_long(name: [u8], at: Int) -> Bool {
 
   is_short = name[at..number_end(name, at)].to_int() is some(value) and value < lowest_long
   not is_short and not hashes.begins_by(name, at)
-}
-
-// Whether any number that starts after the byte at `at` is long.
-fn has_long_number_after(name: [u8], at: Size) -> Bool {
-  claim result == has_long_after(name, at)
-
-  for start in at + 1..name.size {
-    if name[start].is_digit() and not name[start - 1].is_digit() and is_long(name, start) {
-      return true
-    }
-  }
-
-  false
 }
 
 fn short_value(number: [u8]) -> Int { number.to_int() else panic("a few digits fit in an Int") }
@@ -96,31 +87,16 @@ fn Gap.accepts(self, text: [u8]) -> Bool {
   }
 }
 
-// Whether the name has this number in it, and not as the tail of another, before any hash begins.
-spec fn is_before_hashes(name: [u8], serial: Int) -> Bool {
-  any start in 0..name.size {
-    name[start..number_end(name, start)].to_int() == serial
-      and (start == 0 or not name[start - 1].is_digit())
-      and not hashes.is_in_or_after(name, start)
-  }
-}
-
 // Whatever follows the ad's number may differ from the pattern, so that an unusual picture, such as
-// ad12_plan.png, still goes with the rest of its ad. But a number that's inside or after a hash
-// may match by chance, so it's read only if the user's own pattern matches the whole name.
-// `read_name` may still refuse a doubtful match. That isn't done here, since learning needs to see
-// which number a pattern would read.
-pub fn Pattern.fit(self, name: [u8]) -> Fit? {
+// ad12_plan.png, still goes with the rest of its ad.
+pub fn Pattern.match_name(self, name: [u8]) -> Match? {
   // It reads the number at the ad's place, and refuses only the names that don't match.
   claim result?.picture.serial == @ad_number(name)
-  claim if result is some(fit) { fit.is_whole == @matches_whole(name) }
-  claim if result is some(fit) { fit.ad_start == number_start(name, @ad_place()) }
-  claim if result is some(fit) {
-    @matches_first(name, fit.matched_fields) and not @matches_first(name, fit.matched_fields + 1)
-  }
-
-  claim if result is some(fit) {
-    (@origin is :given and fit.is_whole) or is_before_hashes(name, fit.picture.serial)
+  claim if result is some(found) { found.is_whole == @matches_whole(name) }
+  claim if result is some(found) { found.ad_start == number_start(name, @ad_place()) }
+  claim if result is some(found) {
+    @matches_first(name, found.matched_fields)
+      and not @matches_first(name, found.matched_fields + 1)
   }
 
   var at = 0, matched = 0, fixed_bytes = 0
@@ -159,83 +135,48 @@ pub fn Pattern.fit(self, name: [u8]) -> Fit? {
   is_whole =
     matched == @fields.size and gap_end(name, at) == name.size and @ending.accepts(name[at..])
   picture = Picture { serial: try serial, date: time.Date.of(year, month, day) }
-  if not (@origin is :given and is_whole) and hashes.begins_by(name, serial_start) { return none }
-  Fit { picture, is_whole, matched_fields: matched, fixed_bytes, ad_start: serial_start }
+  Match { picture, is_whole, matched_fields: matched, fixed_bytes, ad_start: serial_start }
 }
 
-pub fn Pattern.fits_whole(self, name: [u8]) -> Bool { @fit(name) is some(fit) and fit.is_whole }
-
-// A short number with a long one after it may be a size or a model, as in 800x600_41007_1.jpg.
-fn Fit.has_likelier_ad(self, name: [u8]) -> Bool {
-  @picture.serial < lowest_long and has_long_number_after(name, @ad_start)
+pub fn Pattern.fits_whole(self, name: [u8]) -> Bool {
+  @match_name(name) is some(found) and found.is_whole and not found.is_refused(self, name)
 }
 
-// Whether the name has a long number that isn't a date, given how many of the fields it matches.
-fn Pattern.has_long_non_date(self, name: [u8], matched_fields: Size) -> Bool {
-  claim if @matches_first(name, matched_fields) and not @matches_first(name, matched_fields + 1) {
-    result == any place in 0..name.size { @has_likely_ad_at(name, place) }
-  }
+// Learning heeds only the rule for hashes, since it needs to see which number a guess would read.
+pub fn Pattern.match_for_learning(self, name: [u8]) -> Match? {
+  claim result?.picture.serial == if @has_ad_past_hash(name) { none } else { @ad_number(name) }
+  claim if result is some(found) { is_before_hashes(name, found.picture.serial) }
 
-  var at = 0
-  for place in 0..name.size {
-    invariant at == gap_start(name, place)
-    invariant if @matches_first(name, matched_fields) {
-      every earlier in 0..place { not @has_likely_ad_at(name, earlier) }
-    }
-
-    start = gap_end(name, at)
-    prove start == number_start(name, place)
-    if start == name.size {
-      prove every later in place..name.size { number_start(name, later) == name.size }
-      break
-    }
-
-    at = number_end(name, start)
-    prove at == run_end(name, start, true)
-    if place < matched_fields and @fields[place].role is :date { continue }
-    if is_long(name, start) and not is_day(name[start..at]) { return true }
-  }
-
-  false
+  found = try @match_name(name)
+  if found.has_ad_past_hash(name) { none } else { found }
 }
 
-// A guess that suits most names may land on a picture's place or a date in others, as
-// `{ad}_{n}.jpg` does in 20250101_41007.jpg. If it has a rival, the report asks the user instead.
-fn Pattern.is_wrong_guess(self, name: [u8], fit: Fit) -> Bool {
-  claim if @fit(name) == fit {
-    result == (@origin is :learned and @overlooks_long_number(name))
-  }
-
-  @origin is :learned
-    and (fit.picture.serial < lowest_long
-      or is_day(name[fit.ad_start..number_end(name, fit.ad_start)]))
-    and @has_long_non_date(name, fit.matched_fields)
+pub fn Pattern.covers(self, name: [u8]) -> Bool {
+  @match_name(name) is some(found) and found.is_whole and not found.has_ad_past_hash(name)
 }
 
-// Whether the name matches all of the pattern, and `read_name` wouldn't refuse it.
-pub fn Pattern.reads_whole(self, name: [u8]) -> Bool {
-  @fit(name) is some(fit) and fit.is_whole and not @is_wrong_guess(name, fit)
-}
-
-// Returns the position of the pattern that reads the name, and what it says. Of the matches that
-// aren't in doubt, that's the first whole one, or else the one whose fixed text matches the most.
+// Returns the position of the pattern that reads the name, and what it says. Of those that it fits,
+// that's the first with a whole match, or else the one whose fixed text matches the most.
 pub fn read_name(patterns: [Pattern], name: [u8]) -> (Int, Picture)? {
   claim never allocates
 
   claim if result is some((index, _)) { 0 <= index < patterns.size }
 
-  // A name is refused only if it fits none of them.
+  // A name is refused only if it fits none of them, and is read only by one that it fits.
+  claim if result is some((index, _)) { not patterns[index].refuses(name) }
   claim if result is none {
     every pattern in patterns { pattern.refuses(name) }
   }
 
   claim if result is some((index, picture)) {
     patterns[index].ad_number(name) == picture.serial
-      and patterns[index].fit(name)?.picture == picture
+      and patterns[index].match_name(name)?.picture == picture
   }
 
   // A partial match never takes a short number for the ad's when a long one follows.
-  claim if result is some((index, _)) { not patterns[index].is_doubtful(name) }
+  claim if result is some((index, _)) and not patterns[index].matches_whole(name) {
+    not patterns[index].has_short_ad_before_long(name)
+  }
 
   // Nor does a learned pattern take a short number or a date, when another is long and no date.
   claim if result is some((index, _)) and patterns[index].origin is :learned {
@@ -249,8 +190,9 @@ pub fn read_name(patterns: [Pattern], name: [u8]) -> (Int, Picture)? {
     }
   }
 
+  // Only a given pattern's whole match reads a number that's inside or after a hash.
   claim if result is some((index, picture)) {
-    (patterns[index].origin is :given and patterns[index].fits_whole(name))
+    (patterns[index].origin is :given and patterns[index].matches_whole(name))
       or is_before_hashes(name, picture.serial)
   }
 
@@ -261,13 +203,12 @@ pub fn read_name(patterns: [Pattern], name: [u8]) -> (Int, Picture)? {
       most_fixed == -1 and every at in 0..index { patterns[at].refuses(name) }
     }
 
-    fit = pattern.fit(name) else continue
-    if pattern.is_wrong_guess(name, fit) { continue }
-    if fit.is_whole { return (index, fit.picture) }
-    if fit.fixed_bytes > most_fixed and not fit.has_likelier_ad(name) {
-      best = (index, fit.picture)
-      most_fixed = fit.fixed_bytes
-    }
+    found = pattern.match_name(name) else continue
+    if not found.is_whole and found.fixed_bytes <= most_fixed { continue }
+    if found.is_refused(pattern, name) { continue }
+    if found.is_whole { return (index, found.picture) }
+    best = (index, found.picture)
+    most_fixed = found.fixed_bytes
   }
 
   best

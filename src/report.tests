@@ -62,7 +62,7 @@ test "no picture is read with the wrong ad unless the report doubts a pattern" (
 
 // A slow model of the rule for rivals, which works on the pattern's text.
 fn model_warning(pattern: Pattern, names: [Text]) -> Text? {
-  rows = names.filter(name => pattern.fits_whole(name)).map(name => drawn.numbers_in(name))
+  rows = names.filter(name => pattern.covers(name)).map(name => drawn.numbers_in(name))
   text = pattern.text()
   var pieces = text.split('{').map(piece => "{piece}")
   for place in 0..pieces.size - 1 {
