@@ -1,12 +1,12 @@
 // Guesses the folder's patterns from a sample of its names.
-import ./hashes
-import ./patterns { Field, Gap, Pattern }
+import ./learning/groups
+import ./learning/pieces { Pieces }
+import ./patterns { Pattern }
 import ./positions
-import ./roles
+import ./learning/roles
 
 // Every name is tried against the patterns, so there can't be one for each odd name.
 const max_exact_patterns = 32
-const fewest_names = 3
 
 // A model, a year, a width or a camera's number is seldom this large.
 const short_below = 10_000
@@ -17,81 +17,12 @@ const lowest_likely_serial = 100
 // Most of a site's ad numbers are within this factor of its middle one.
 const ad_spread = 4
 
-// A name has a gap before each number, and one at the end. It may have over a hundred of each, so
-// they're kept as the places where they meet, and not as copies.
-data Pieces { name: List<u8>, cuts: List<u32> }
-
-fn cut_up(name: [u8]) -> Pieces {
-  var cuts: List<u32> = [0], at = 0
-  loop {
-    start = patterns.gap_end(name, at)
-    cuts.push(u32(start))
-    if start == name.size { return Pieces { name, cuts } }
-    at = patterns.number_end(name, start)
-    cuts.push(u32(at))
-  }
-}
-
-fn Pieces.number_count(self) -> Int { @cuts.size / 2 - 1 }
-
-fn Pieces.gap(self, place: Int) -> List<u8> { @name[@cuts[2 * place]..@cuts[2 * place + 1]] }
-
-fn Pieces.number(self, place: Int) -> List<u8> { @name[@cuts[2 * place + 1]..@cuts[2 * place + 2]] }
-
-// Whether the number at this place is inside or after a hash.
-fn Pieces.is_past_hash(self, place: Int) -> Bool { hashes.begins_by(@name, @cuts[2 * place + 1]) }
-
-fn Pieces.is_long(self, place: Int) -> Bool { patterns.is_long(@name, @cuts[2 * place + 1]) }
-
-fn Pieces.has_hash(self) -> Bool { hashes.begins_by(@name, @name.size - 1) }
-
-// The name with a 0 in place of each number.
-fn Pieces.shape(self) -> List<u8> {
-  List.filled_by(@number_count() + 1, place => @gap(place)).join("0")
-}
-
-// The number at this place in each name.
-fn column(group: [Pieces], place: Int) -> List<List<u8>> {
-  group.map(pieces => pieces.number(place))
-}
-
-fn common_gap(group: [Pieces], place: Int) -> Gap {
-  text = positions.consensus(group.map(pieces => pieces.gap(place))) else return :any_text
-  :fixed(text)
-}
-
-// The names all have the same count of numbers.
-fn columns(group: [Pieces]) -> List<List<List<u8>>> {
-  List.filled_by(group[0].number_count(), place => column(group, place))
-}
-
-// The place of the ad's number, going by these names alone.
-fn guess_place(group: [Pieces]) -> Int { roles.find_ad(columns(group)) }
-
-fn pattern_of(group: [Pieces], ad: Int) -> Pattern {
-  count = group[0].number_count()
-  guessed = roles.guess(columns(group), ad)
-  fields =
-    List.filled_by(count, place => Field { before: common_gap(group, place), role: guessed[place] })
-  Pattern { fields, ending: common_gap(group, count), origin: :learned }
-}
-
-fn ad_place(pattern: Pattern) -> Int {
-  pattern.fields.find_where(field => field.role is :ad) else panic("a pattern has an ad")
-}
-
-// The groups that have at least one in 1,000 of all the names, largest first.
-fn common_groups<K: Key>(groups: Map<K, List<Pieces>>, name_count: Int) -> List<List<Pieces>> {
-  enough = max(fewest_names, name_count.ceil_div(1000))
-  groups.values().filter(group => group.size >= enough).sorted_by(group => -group.size)
-}
-
 // The names whose ad's number the group's pattern would read from inside or after a hash. They had
 // a say in which number that is, so it's guessed again without them.
 fn misread_names(take group: List<Pieces>) -> List<List<u8>> {
   var misread = List<List<u8>>()
   while group.any(pieces => pieces.has_hash()) {
-    ad = guess_place(group)
+    ad = groups.guess_place(group)
     if not group.any(pieces => pieces.is_past_hash(ad)) { break }
     for pieces in group {
       if pieces.is_past_hash(ad) { misread.push(pieces.name) }
@@ -112,7 +43,7 @@ fn drop_misread<K: Key + Copy>(
 ) -> List<List<u8>> {
   if not names.any(pieces => pieces.has_hash()) { return [] }
   var misread = Set<List<u8>>()
-  for group in take common_groups(names.group_by(key), name_count) {
+  for group in take groups.common(names.group_by(key), name_count) {
     misread.extend(misread_names(group))
   }
 
@@ -122,7 +53,9 @@ fn drop_misread<K: Key + Copy>(
 
 // The different ad numbers that these names seem to have, in order.
 fn guess_ads(group: [Pieces]) -> List<Int> {
-  Set.of(column(group, guess_place(group)).filter_map(number => number.to_int())).keys().sorted()
+  Set.of(groups.column(group, groups.guess_place(group)).filter_map(number => number.to_int()))
+    .keys()
+    .sorted()
 }
 
 // The ad numbers of the group that has the most, and so gives the best guess.
@@ -144,15 +77,15 @@ fn UsualAds.come_next_after(self, group: [Pieces]) -> Bool {
 
 // The guess stands unless that number is too short for this site. Then the ad's is the first of
 // `places` that has the right size, if any has.
-fn Pieces.place_by_size(self, guessed: Int, places: [Int], middle_ad: Int) -> Int? {
+fn place_by_size(pieces: Pieces, guessed: Int, places: [Int], middle_ad: Int) -> Int? {
   lowest = middle_ad / ad_spread
-  serial = @number(guessed).to_int() else return guessed
+  serial = pieces.number(guessed).to_int() else return guessed
   if serial >= min(lowest, short_below) { return guessed }
   places.first_where(
-    place => @number(place).to_int() is some(number)
+    place => pieces.number(place).to_int() is some(number)
       and lowest <= number
       and number / ad_spread <= middle_ad
-      and not @is_past_hash(place)
+      and not pieces.is_past_hash(place)
   )
 }
 
@@ -166,27 +99,27 @@ fn kinds_by_size(group: [Pieces], guessed: Int, middle_ad: Int, name_count: Int)
     every kind in kinds { kind.pattern.origin is :learned }
   }
 
-  places = roles.serial_places(columns(group))
+  places = roles.serial_places(groups.columns(group))
   if group.all(
-    pieces => (pieces.place_by_size(guessed, places, middle_ad) else guessed) == guessed
+    pieces => (place_by_size(pieces, guessed, places, middle_ad) else guessed) == guessed
   ) {
     return none
   }
 
-  by_place = group.group_by(pieces => pieces.place_by_size(guessed, places, middle_ad))
+  by_place = group.group_by(pieces => place_by_size(pieces, guessed, places, middle_ad))
   var kinds = List<Kind>(), placed = 0
-  for names in take common_groups(by_place, name_count) {
-    ad = names[0].place_by_size(guessed, places, middle_ad) else continue
+  for names in take groups.common(by_place, name_count) {
+    ad = place_by_size(names[0], guessed, places, middle_ad) else continue
     placed += names.size
 
     // If no text tells two kinds apart, the larger one's pattern reads both.
     if kinds.any(larger => larger.pattern.covers(names[0].name)) { continue }
-    pattern = pattern_of(names, ad)
+    pattern = groups.pattern_of(names, ad)
     kinds.push(Kind { names, pattern })
   }
 
   // Old ads' numbers are short too, but then most of the names have no better one.
-  is_overruled = placed * 2 > group.size and kinds.any(kind => ad_place(kind.pattern) != guessed)
+  is_overruled = placed * 2 > group.size and kinds.any(kind => kind.pattern.ad_index() != guessed)
   if is_overruled { kinds } else { none }
 }
 
@@ -195,14 +128,14 @@ fn kinds_by_size(group: [Pieces], guessed: Int, middle_ad: Int, name_count: Int)
 fn kinds_in(take group: List<Pieces>, usual: UsualAds?, name_count: Int) -> List<Kind> {
   claim every kind in result { kind.pattern.origin is :learned }
 
-  guessed = guess_place(group)
+  guessed = groups.guess_place(group)
   if usual is some(ads)
       and not ads.come_next_after(group)
       and kinds_by_size(group, guessed, ads.middle, name_count) is some(kinds) {
     return kinds
   }
 
-  pattern = pattern_of(group, guessed)
+  pattern = groups.pattern_of(group, guessed)
   [Kind { names: group, pattern }]
 }
 
@@ -225,7 +158,7 @@ fn reads_serial_numbers(pattern: Pattern, group: [Pieces], dropped: [List<u8>]) 
 // Names with the same count of numbers make a loose pattern, which suits those that have the ad's
 // title in them. Assorted junk would make one too, so at least one has to be common.
 fn loose_patterns(
-  take groups: List<List<Pieces>>,
+  take similar: List<List<Pieces>>,
   usual: UsualAds?,
   dropped: [List<u8>],
   name_count: Int,
@@ -233,7 +166,7 @@ fn loose_patterns(
   claim every pattern in result { pattern.origin is :learned }
 
   var learned = List<Pattern>()
-  for group in take groups {
+  for group in take similar {
     if learned.is_empty() and group.size * 100 < name_count { break }
     for kind in kinds_in(group, usual, name_count) {
       if reads_serial_numbers(kind.pattern, kind.names, dropped) { learned.push(kind.pattern) }
@@ -252,18 +185,18 @@ fn reads_alike(first: Pattern, second: Pattern, name: [u8]) -> Bool {
 // Whether `usual` finds an ad's number later in the pattern's names, after numbers that its own
 // names have in that place too.
 fn takes_category_for_ad(pattern: Pattern, usual: Pattern, names: [List<u8>]) -> Bool {
-  place = ad_place(pattern)
-  if place >= ad_place(usual) { return false }
+  place = pattern.ad_index()
+  if place >= usual.ad_index() { return false }
   var categories = Set<List<u8>>()
   for name in names {
     if usual.covers(name) and not pattern.covers(name) {
-      categories.add(cut_up(name).number(place))
+      categories.add(Pieces(name).number(place))
     }
   }
 
   own = names.filter(name => pattern.covers(name))
   mistaken = own.count(
-    name => categories.has(cut_up(name).number(place))
+    name => categories.has(Pieces(name).number(place))
       and usual.match_for_learning(name) is not none
   )
   positions.is_nearly_all(mistaken, own.size)
@@ -274,7 +207,7 @@ fn takes_category_for_ad(pattern: Pattern, usual: Pattern, names: [List<u8>]) ->
 fn drop_category_patterns(edit learned: List<Pattern>, names: [List<u8>]) {
   claim every pattern in learned { (old learned).has(pattern) }
 
-  if learned.all(pattern => ad_place(pattern) == ad_place(learned[0])) { return }
+  if learned.all(pattern => pattern.ad_index() == learned[0].ad_index()) { return }
   usual = learned.max_by(pattern => names.count(name => pattern.covers(name)))
     else panic("some patterns differ")
   learned.retain(pattern => not takes_category_for_ad(pattern, usual, names))
@@ -285,16 +218,16 @@ fn drop_category_patterns(edit learned: List<Pattern>, names: [List<u8>]) {
 pub fn learn(names: [List<u8>]) -> List<Pattern> {
   claim every pattern in result { pattern.origin is :learned }
 
-  var numbered = names.map(name => cut_up(name)).filter(pieces => pieces.number_count() > 0)
+  var numbered = names.map(name => Pieces(name)).filter(pieces => pieces.number_count() > 0)
   var dropped = numbered.filter(pieces => pieces.is_past_hash(0)).map(pieces => pieces.name)
   numbered.retain(pieces => not pieces.is_past_hash(0))
   dropped += drop_misread(edit numbered, names.size, pieces => pieces.shape())
-  var alike = common_groups(numbered.group_by(pieces => pieces.shape()), names.size)
+  var alike = groups.common(numbered.group_by(pieces => pieces.shape()), names.size)
   alike.truncate(max_exact_patterns)
-  exact = alike.map(group => pattern_of(group, guess_place(group)))
+  exact = alike.map(group => groups.pattern_of(group, groups.guess_place(group)))
   var rest = numbered.filter(pieces => not exact.any(pattern => pattern.covers(pieces.name)))
   dropped += drop_misread(edit rest, names.size, pieces => pieces.number_count())
-  similar = common_groups(rest.group_by(pieces => pieces.number_count()), names.size)
+  similar = groups.common(rest.group_by(pieces => pieces.number_count()), names.size)
   usual = find_usual_ads(alike, similar)
   loose = loose_patterns(similar, usual, dropped, names.size)
 
@@ -316,18 +249,6 @@ pub fn learn(names: [List<u8>]) -> List<Pattern> {
   learned
 }
 
-// Shows the names that fit all of the pattern, with a # for each digit that varies among them.
-pub fn varying_positions(pattern: Pattern, names: [List<u8>]) -> Text {
-  group = names.filter(name => pattern.fits_whole(name)).map(name => cut_up(name))
-  if group.is_empty() { return "" }
-  var mask = ""
-  for place, field in pattern.fields {
-    mask.add("{field.before.text()}{positions.digit_mask(column(group, place))}")
-  }
-
-  mask + pattern.ending.text()
-}
-
 // Leading zeros don't count. The numbers are compared as digits, since they may not fit in an Int.
 fn is_same_number(first: [u8], second: [u8]) -> Bool {
   first[first.skip(0, "0")..] == second[second.skip(0, "0")..]
@@ -344,11 +265,11 @@ pub fn rival_pattern(pattern: Pattern, names: [List<u8>]) -> Pattern? {
   claim if pattern.origin is :given { result is none }
 
   if pattern.origin is :given { return none }
-  group = names.filter(name => pattern.covers(name)).map(name => cut_up(name))
+  group = names.filter(name => pattern.covers(name)).map(name => Pieces(name))
   for place, field in pattern.fields {
     if field.role is :n and is_rival(group, place) {
       var fields = copy pattern.fields
-      fields[ad_place(pattern)].role = :n
+      fields[pattern.ad_index()].role = :n
       fields[place].role = :ad
       return Pattern { ..pattern, fields }
     }

@@ -1,6 +1,7 @@
 import time
 import xxh
 import ./drawn { Part }
+import ./learning/masks { varying_positions }
 
 // The names of three pictures for each of 600 ads, which are numbered from 41,000.
 fn pictures(name: fn(Int, Int) -> Text) -> List<Text> {

@@ -39,6 +39,11 @@ pub type Origin = given | learned | contested
 pub data Pattern { fields: List<Field>, ending: Gap, origin: Origin }
   where fields.count(field => field.role is :ad) == 1
 
+// Which of the fields is the ad's.
+pub fn Pattern.ad_index(self) -> Int {
+  @fields.find_where(field => field.role is :ad) else panic("a pattern has an ad")
+}
+
 pub data Match {
   picture: Picture,
   is_whole: Bool,

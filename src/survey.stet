@@ -5,6 +5,7 @@ import ./arrivals { Count }
 import ./census { Census }
 import ./folders { Listing }
 import ./learning
+import ./learning/masks { varying_positions }
 import ./numbering { Numbering }
 import ./patterns { Pattern }
 import ./positions
@@ -144,7 +145,7 @@ pub fn run(path: Path, request: Request) -> Survey {
     if rival is not none { known[at].origin = :contested }
   }
 
-  masks = known.map(pattern => learning.varying_positions(pattern, names))
+  masks = known.map(pattern => varying_positions(pattern, names))
   fitting = names.filter(name => patterns.read_name(known, name) is not none)
   sampled = fitting.filter_map(name => patterns.read_name(known, name)?.1)
   digit_mask = positions.digit_mask(sampled.map(picture => concat(["{picture.serial}"])))

@@ -1,7 +1,7 @@
 // Guesses what each number in a kind of name means, from the values that it takes.
-import ./patterns { Role }
-import ./pictures
-import ./positions
+import ../patterns { Role }
+import ../pictures
+import ../positions
 
 // The number at one place in each name.
 type Column = List<List<u8>>
