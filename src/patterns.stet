@@ -14,7 +14,9 @@ import ./hashes
 import ./pictures { Picture, Serial }
 
 const digits = ascii_set("0123456789")
-const lowest_long = 10_000
+
+// A number is long from here up, unless it's inside or after a hash.
+pub const lowest_long = 10_000
 
 // What a number means. `n` is any number that the survey has no use for.
 pub type Role = ad | n | date | year | month | day
