@@ -17,8 +17,8 @@ fn guess_ads(group: [Pieces]) -> List<Int> {
 // The ad numbers of the group that has the most, and so gives the best guess.
 pub type AdRange { lowest: Int, middle: Int }
 
-pub fn find_ad_range(exact: [List<Pieces>], loose: [List<Pieces>]) -> AdRange? {
-  guesses = exact.map(group => guess_ads(group)) + loose.map(group => guess_ads(group))
+pub fn find_ad_range(by_shape: [List<Pieces>], by_count: [List<Pieces>]) -> AdRange? {
+  guesses = by_shape.map(group => guess_ads(group)) + by_count.map(group => guess_ads(group))
   ads = try guesses.max_by(numbers => numbers.size)
   AdRange { lowest: try ads.first(), middle: ads[ads.size / 2] }
 }
