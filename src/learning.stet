@@ -1,8 +1,10 @@
-// Guesses the folder's patterns from a sample of its names.
+// Guesses the folder's patterns from a sample of its names. The modules in learning/ check each
+// guess against hashes, the site's other ads and its categories, and look for its rival.
 import ./learning/categories
 import ./learning/groups
 import ./learning/misreadings
 import ./learning/pieces { Pieces }
+import ./learning/rivals
 import ./learning/sizes { AdRange, Kind }
 import ./patterns { Pattern }
 
@@ -105,7 +107,7 @@ fn exact_patterns(
 }
 
 // The exact patterns come first, since the first that fits a whole name reads it.
-pub fn learn(names: [List<u8>]) -> List<Pattern> {
+fn guess_patterns(names: [List<u8>]) -> List<Pattern> {
   claim every pattern in result { pattern.origin is :learned }
 
   Grouping { by_shape, by_count, dropped } = group_names(names)
@@ -116,31 +118,14 @@ pub fn learn(names: [List<u8>]) -> List<Pattern> {
   learned
 }
 
-// Leading zeros don't count. The numbers are compared as digits, since they may not fit in an Int.
-fn is_same_number(first: [u8], second: [u8]) -> Bool {
-  first[first.skip(0, "0")..] == second[second.skip(0, "0")..]
-}
+// Guesses the patterns, and marks those that have a rival.
+pub fn learn(names: [List<u8>]) -> List<Pattern> {
+  claim every pattern in result { pattern.origin is not :given }
 
-// Whether the number at this place could be the ad's: it varies, and it's mostly long.
-fn is_rival(group: [Pieces], place: Int) -> Bool {
-  group.count(pieces => pieces.is_long(place)) * 2 > group.size
-    and not group.all(pieces => is_same_number(pieces.number(place), group[0].number(place)))
-}
-
-// The pattern with its {ad} and its first rival {n} swapped, if it's a guess and has a rival.
-pub fn rival_pattern(pattern: Pattern, names: [List<u8>]) -> Pattern? {
-  claim if pattern.origin is :given { result is none }
-
-  if pattern.origin is :given { return none }
-  group = names.filter(name => pattern.covers(name)).map(name => Pieces(name))
-  for place, field in pattern.fields {
-    if field.role is :n and is_rival(group, place) {
-      var fields = copy pattern.fields
-      fields[pattern.ad_index()].role = :n
-      fields[place].role = :ad
-      return Pattern { ..pattern, fields }
-    }
+  var learned = guess_patterns(names)
+  for edit pattern in learned {
+    if rivals.find(pattern, names) is some(place) { pattern.origin = :contested(place) }
   }
 
-  none
+  learned
 }

@@ -10,7 +10,9 @@ fn pictures(name: fn(Int, Int) -> Text) -> List<Text> {
 
 fn as_bytes(names: [Text]) -> List<List<u8>> { names.map(name => copy name.bytes) }
 
-fn learned(names: [Text]) -> List<Text> { learn(as_bytes(names)).map(pattern => pattern.text()) }
+fn learned(names: [Text]) -> List<Text> {
+  guess_patterns(as_bytes(names)).map(pattern => pattern.text())
+}
 
 fn day_of(ad: Int) -> Text { "{time.Date.from_day_number(ad / 2)}" }
 
@@ -67,7 +69,7 @@ test "names with titles in them make a loose pattern" {
 
 test "however many titles repeat, every name gives its ad's number" {
   names = pictures((ad, n) => "{word(ad)}-{ad}_{n}.jpg")
-  found = learn(as_bytes(names))
+  found = guess_patterns(as_bytes(names))
   for i, name in names {
     expect patterns.read_name(found, name) is some((_, picture))
       and picture.serial == 41_000 + i / 3
@@ -98,7 +100,7 @@ test "numbers that are too large to read make no pattern" {
 }
 
 test "any names can be learned from" (names: List<List<u8>>) {
-  for pattern in learn(names + names + names) {
+  for pattern in guess_patterns(names + names + names) {
     whole = names.filter(name => pattern.covers(name))
     expect not whole.is_empty()
     expect varying_positions(pattern, names).is_empty()
@@ -126,7 +128,7 @@ test "each learned pattern has three names whose ad's number isn't past a hash" 
 ) {
   names = families.flat_map(family => family.names())
   numbered = names.map(name => drawn.numbers_in(name))
-  for pattern in learn(as_bytes(names)) {
+  for pattern in guess_patterns(as_bytes(names)) {
     ad = pattern.fields.find_where(field => field.role is :ad) else panic("it has an ad")
     expect numbered.count(
       numbers => numbers.size == pattern.fields.size and not numbers[ad].is_past_hash
@@ -157,7 +159,7 @@ fn hash(seed: Int) -> Text { "1{xxh.xxh64("{seed}").hex(16)[..8]}1a1" }
 
 test "an ad's number is learned before a hash, and not after one" {
   before = pictures((ad, n) => "{ad}_{hash(ad * 3 + n)}.jpg")
-  found = learn(as_bytes(before))
+  found = guess_patterns(as_bytes(before))
   for i, name in before {
     expect patterns.read_name(found, name)?.1.serial == 41_000 + i / 3
   }
@@ -207,12 +209,7 @@ test "the long numbers in hashes don't vouch for a loose pattern" {
 
 // Whether each of these names, with its ad's number, is read rightly in a folder of `usual` ones.
 fn are_read_among(usual: [Text], rare: [(Text, Int)]) -> Bool {
-  names = as_bytes(usual + rare.map(((name, _)) => name))
-  var found = learn(names)
-  for edit pattern in found {
-    if rival_pattern(pattern, names) is not none { pattern.origin = :contested }
-  }
-
+  found = learn(as_bytes(usual + rare.map(((name, _)) => name)))
   rare.all(((name, ad)) => patterns.read_name(found, name)?.1.serial == ad)
 }
 
@@ -229,7 +226,7 @@ test "a category isn't learned as the ad's number from names that are too doubtf
   // The ads' numbers are near the categories', so their size settles nothing.
   usual = pictures((ad, n) => in_category(ad - 40_800, "{n}.jpg"))
   rare = List.filled_by(20, i => in_category(200 + 2 * i, "plan_20260314.png"))
-  found = learn(as_bytes(usual + rare))
+  found = guess_patterns(as_bytes(usual + rare))
   expect found.map(pattern => pattern.text()) == [`{n}_{ad}_{n}.jpg`]
   expect rare.all(name => patterns.read_name(found, name) is none)
 }
@@ -303,7 +300,7 @@ test "every picture is read with its own ad, whatever short numbers are around t
 ) {
   usual = List.filled_by(300, i => ("ad{first_ad + i}_1.jpg", first_ad + i))
   all = usual + first.pictures(first_ad, ".png") + second.pictures(first_ad, ".gif")
-  found = learn(as_bytes(all.map(((name, _)) => name)))
+  found = guess_patterns(as_bytes(all.map(((name, _)) => name)))
   for (name, ad) in all { expect patterns.read_name(found, name)?.1.serial == ad }
 }
 
@@ -316,7 +313,7 @@ test "no picture is read with another ad, even if its name looks like another st
   front = if has_date { "20250101" } else { "" }
   all = first.pictures(first_ad, ".jpg")
     + second.pictures(first_ad, ".jpg").map(((name, ad)) => ("{front}{name}", ad))
-  found = learn(as_bytes(all.map(((name, _)) => name)))
+  found = guess_patterns(as_bytes(all.map(((name, _)) => name)))
   for (name, ad) in all {
     if patterns.read_name(found, name) is some((_, picture)) { expect picture.serial == ad }
   }
@@ -339,7 +336,7 @@ test "a few prices in the oldest ads' titles aren't taken for their numbers" {
   })
 
   // A name with a long price is too doubtful to read.
-  found = learn(as_bytes(thumbnails() + old_ads))
+  found = guess_patterns(as_bytes(thumbnails() + old_ads))
   for i, name in old_ads {
     expect patterns.read_name(found, name)?.1.serial == if i % 10 == 0 { none } else { 500 + i }
   }

@@ -35,8 +35,9 @@ pub type Gap = fixed(List<u8>) | any_text
 
 pub data Field { before: Gap, role: Role }
 
-// A pattern is given by the user, or learned. A learned one that has a rival is `contested`.
-pub type Origin = given | learned | contested
+// A pattern is given by the user, or learned. A learned one is `contested` if it has a rival, which
+// is the {n} at that place.
+pub type Origin = given | learned | contested(rival_place: Size)
 
 pub data Pattern { fields: List<Field>, ending: Gap, origin: Origin }
   where fields.count(field => field.role is :ad) == 1
@@ -44,6 +45,17 @@ pub data Pattern { fields: List<Field>, ending: Gap, origin: Origin }
 // Which of the fields is the ad's.
 pub fn Pattern.ad_index(self) -> Int {
   @fields.find_where(field => field.role is :ad) else panic("a pattern has an ad")
+}
+
+// The pattern with its {ad} and its rival swapped, if it has one.
+pub fn Pattern.rival(self) -> Pattern? {
+  claim (result is not none) == (@origin is :contested(_))
+
+  :contested(place) = @origin else return none
+  var fields = copy @fields
+  fields[@ad_index()].role = :n
+  fields[place].role = :ad
+  Pattern { fields, ending: @ending, origin: :learned }
 }
 
 pub data Match {

@@ -7,7 +7,7 @@ import ./survey { Survey }
 const first_line = "foldersplit plan 1"
 
 pub data Plan { scheme: Scheme, patterns: List<Pattern> }
-  where patterns.all(pattern => pattern.origin is not :contested)
+  where patterns.all(pattern => pattern.origin is not :contested(_))
 
 fn Plan.bucket_for(self, name: [u8]) -> Int {
   // Only a given pattern places a name by a short number or a date that's beside a long number.
@@ -25,7 +25,8 @@ pub fn Plan.folder_for(self, name: [u8]) -> Text { "{@scheme.folder(@bucket_for(
 // The survey's recommendation, unless it has none or a pattern is in doubt.
 pub fn of_survey(found: Survey) -> Plan? {
   claim (result is none)
-    == (found.chosen() is none or any rival in found.rivals { rival is not none })
+    == (found.chosen() is none
+      or any pattern in found.census.patterns { pattern.origin is :contested(_) })
   claim if result is some(plan) {
     plan.scheme == found.chosen()?.tally.scheme and plan.patterns == found.census.patterns
   }

@@ -169,8 +169,8 @@ fn warnings(found: Survey) -> Text {
 
   var text = ""
   if found.is_out_of_date_order { text.add(date_warning) }
-  for index, pattern in found.census.patterns {
-    if found.rivals[index] is some(rival) { text.add(rival_warning(pattern, rival)) }
+  for pattern in found.census.patterns {
+    if pattern.rival() is some(rival) { text.add(rival_warning(pattern, rival)) }
   }
 
   if found.advice?.coming.newest is some(newest)

@@ -25,16 +25,12 @@ pub data Request {
 
 pub type Survey {
   pub readonly census: Census,
-  pub readonly masks: List<Text>,       // which positions vary, for each of the census's patterns
-  pub readonly rivals: List<Pattern?>,  // another way to read each of them, if it's in doubt
-  pub readonly example: List<u8>?,      // a name that fits a pattern
+  pub readonly masks: List<Text>,   // which positions vary, for each of the census's patterns
+  pub readonly example: List<u8>?,  // a name that fits a pattern
   pub readonly subfolders: Int,
   pub readonly is_out_of_date_order: Bool,
   pub readonly advice: Advice?,  // none if no ad was found
 }
-  claim @rivals.size == @census.patterns.size and every at, rival in @rivals {
-    (@census.patterns[at].origin is :contested) == (rival is not none)
-  }
   claim if @advice is not none { @census.examined > 0 }
   // The advice judges the census's own tallies, and all of them.
   claim if @advice is some(judged) {
@@ -49,7 +45,9 @@ pub spec fn Survey.chosen(self) -> Outcome? {
   judged.outcomes[try judged.pick]
 }
 
-pub fn Survey.has_rival(self) -> Bool { @rivals.any(rival => rival is not none) }
+pub fn Survey.has_rival(self) -> Bool {
+  @census.patterns.any(pattern => pattern.origin is :contested(_))
+}
 
 // The harms that the chosen scheme never does, in terms of the names and not of the tallies.
 pub proof fn chosen_scheme_is_safe(found: Survey) {
@@ -139,12 +137,7 @@ pub fn run(path: Path, request: Request) -> Survey {
   }
 
   names = sample.sorted()
-  var known = if request.given.is_empty() { learning.learn(names) } else { request.given }
-  rivals = known.map(pattern => learning.rival_pattern(pattern, names))
-  for at, rival in rivals {
-    if rival is not none { known[at].origin = :contested }
-  }
-
+  known = if request.given.is_empty() { learning.learn(names) } else { request.given }
   masks = known.map(pattern => varying_positions(pattern, names))
   fitting = names.filter(name => patterns.read_name(known, name) is not none)
   sampled = fitting.filter_map(name => patterns.read_name(known, name)?.1)
@@ -162,7 +155,6 @@ pub fn run(path: Path, request: Request) -> Survey {
   Survey {
     census,
     masks,
-    rivals,
     example: fitting.get(fitting.size / 2),
     subfolders,
     is_out_of_date_order: numbering.is_out_of_date_order(sampled),
