@@ -208,5 +208,5 @@ fn main() -> u8 {
 
   if options.plan { return print_plan(found) }
   output.print(report.write(found)) catch e { return report_lost(e) }
-  if found.advice?.pick is none or found.census.is_mostly_misfits() { 1 } else { 0 }
+  if found.recommended() is none { 1 } else { 0 }
 }

@@ -31,9 +31,9 @@ pub fn of_survey(found: Survey) -> Plan? {
     plan.scheme == found.chosen()?.tally.scheme and plan.patterns == found.census.patterns
   }
 
-  if found.has_rival() or found.census.is_mostly_misfits() { return none }
-  advice = try found.advice
-  Plan { scheme: advice.outcomes[try advice.pick].tally.scheme, patterns: found.census.patterns }
+  if found.has_rival() { return none }
+  outcome = try found.recommended()
+  Plan { scheme: outcome.tally.scheme, patterns: found.census.patterns }
 }
 
 // A survey's plan sends each name that was examined to the bucket that it was counted in.

@@ -108,6 +108,30 @@ fn recommendation(found: Survey, outcome: Outcome) -> Text {
 
 const no_ad_found = "No scheme is recommended, since no ad's number was found. Try --pattern.\n"
 
+// Gives the first reason that applies, for a survey that recommends nothing.
+fn why_not_recommended(found: Survey) -> Text {
+  advice = found.advice else {
+    if found.census.misfits == found.census.examined { return no_ad_found }
+    return "No scheme is recommended, since too few names fit a pattern to project from. Try --pattern.\n"
+  }
+
+  if advice.named is some(scheme) and advice.refusal() is some(refusal) {
+    return "No scheme is recommended, since {scheme.title()} {refusal.words}.\n"
+  }
+
+  // Only the misfits can stand in the way of a scheme that was picked.
+  if advice.pick is not none {
+    return "No scheme is recommended, since most names fit no pattern. Try --pattern.\n"
+  }
+
+  if found.census.misfits > advice.limit {
+    return "No scheme is recommended, since the names that fit no pattern would overfill other/.\n"
+      + "Clear them out, describe them with --pattern, or raise --limit.\n"
+  }
+
+  "No scheme is recommended, since each overfills a folder or may split an ad. Try a higher --limit.\n"
+}
+
 fn conclusion(found: Survey) -> Text {
   // It names the chosen scheme, or says that there's none.
   claim if found.chosen() is some(outcome) {
@@ -123,29 +147,8 @@ fn conclusion(found: Survey) -> Text {
 
   claim if result == no_ad_found { found.census.picture_count() == 0 }
 
-  advice = found.advice else {
-    if found.census.misfits == found.census.examined { return no_ad_found }
-    return "No scheme is recommended, since too few names fit a pattern to project from. Try --pattern.\n"
-  }
-
-  if advice.named is some(scheme) and advice.refusal() is some(refusal) {
-    return "No scheme is recommended, since {scheme.title()} {refusal.words}.\n"
-  }
-
-  if advice.pick is some(pick) {
-    if found.census.is_mostly_misfits() {
-      return "No scheme is recommended, since most names fit no pattern. Try --pattern.\n"
-    }
-
-    return recommendation(found, advice.outcomes[pick])
-  }
-
-  if found.census.misfits > advice.limit {
-    return "No scheme is recommended, since the names that fit no pattern would overfill other/.\n"
-      + "Clear them out, describe them with --pattern, or raise --limit.\n"
-  }
-
-  "No scheme is recommended, since each overfills a folder or may split an ad. Try a higher --limit.\n"
+  outcome = found.recommended() else return why_not_recommended(found)
+  recommendation(found, outcome)
 }
 
 const date_warning =

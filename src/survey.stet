@@ -45,6 +45,15 @@ pub spec fn Survey.chosen(self) -> Outcome? {
   judged.outcomes[try judged.pick]
 }
 
+// The scheme that the report, the plan and the exit code all go by.
+pub fn Survey.recommended(self) -> read Outcome? {
+  claim identical(result, @chosen())
+
+  if @census.is_mostly_misfits() { return none }
+  judged = try @advice
+  judged.outcomes[try judged.pick]
+}
+
 pub fn Survey.has_rival(self) -> Bool {
   @census.patterns.any(pattern => pattern.origin is :contested(_))
 }
