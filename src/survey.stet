@@ -4,11 +4,8 @@ import ./advice { Advice, Outcome }
 import ./arrivals { Count }
 import ./census { Census }
 import ./folders { Listing }
-import ./learning
-import ./learning/masks { varying_positions }
-import ./numbering { Numbering }
 import ./patterns { Pattern }
-import ./positions
+import ./previews { Preview }
 import ./samples { Sample }
 import ./schemes { Scheme }
 import ./trend { Trend }
@@ -83,22 +80,32 @@ pub proof fn chosen_scheme_is_safe(found: Survey) {
   }
 }
 
+// The first reading.
+fn sample_names(folder: io.Folder) -> Sample {
+  var sample = Sample(sample_capacity), listing = Listing()
+  while listing.next_batch(folder) is some(files) {
+    for file in files { sample.add(file.name) }
+  }
+
+  sample
+}
+
 data Counted { census: Census, growth: Trend?, subfolders: Int }
 
 // The second reading.
-fn count_names(folder: io.Folder, known: [Pattern], tried: [Scheme], site: Numbering?) -> Counted {
+fn count_names(folder: io.Folder, preview: Preview) -> Counted {
   // It examines each name that the system lists, once, to the end of the folder.
   claim if succeeds {
     result.census.names() == folders.listed_names() and folders.has_reached_end()
   }
 
-  claim if succeeds { result.census.patterns == known }
+  claim if succeeds { result.census.patterns == preview.patterns }
   claim if succeeds and result.growth is some(watched) {
     watched.picture_count == result.census.picture_count()
   }
 
-  var census = Census(known, tried)
-  var growth = site.map(learned => Trend(learned))
+  var census = Census(preview.patterns, preview.tried)
+  var growth = preview.numbering.map(learned => Trend(learned))
   var listing = Listing()
   while listing.next_batch(folder) is some(files) {
     spec earlier = census.names()
@@ -140,33 +147,16 @@ pub fn run(path: Path, request: Request) -> Survey {
 
   // Both readings use one handle, so they see the same folder even if it's renamed.
   folder = io.Folder.open_to_read(path)
-  var sample = Sample(sample_capacity), listing = Listing()
-  while listing.next_batch(folder) is some(files) {
-    for file in files { sample.add(file.name) }
-  }
-
-  names = sample.sorted()
-  known = if request.given.is_empty() { learning.learn(names) } else { request.given }
-  masks = known.map(pattern => varying_positions(pattern, names))
-  fitting = names.filter(name => patterns.read_name(known, name) is not none)
-  sampled = fitting.filter_map(name => patterns.read_name(known, name)?.1)
-  digit_mask = positions.digit_mask(sampled.map(picture => concat(["{picture.serial}"])))
-  has_dates = sampled.any(picture => picture.date is not none)
-  name_count = max(sample.distinct_count(), request.arrival_count else 0)
-
-  tried = schemes.candidates(digit_mask, name_count, has_dates)
-  is_sample = sample.distinct_count() > names.size
-  site = numbering.learn(sampled.map(picture => picture.serial), is_sample)
-  Counted { census, growth, subfolders } = count_names(folder, known, tried, site)
-
+  preview = Preview(sample_names(folder), request.given, request.arrival_count)
+  Counted { census, growth, subfolders } = count_names(folder, preview)
   advice = growth?.project(request.arrival_count)
     .map(coming => Advice(census.tallies, coming, request.limit, request.named))
   Survey {
     census,
-    masks,
-    example: fitting.get(fitting.size / 2),
+    masks: preview.masks,
+    example: preview.example,
     subfolders,
-    is_out_of_date_order: numbering.is_out_of_date_order(sampled),
+    is_out_of_date_order: preview.is_out_of_date_order,
     advice,
   }
 }
