@@ -1,6 +1,6 @@
 // Learns how the site numbers its ads, so that a stray number isn't taken for the newest.
 import random
-import ./pictures { Picture, Serial }
+import ./pictures { Serial }
 
 type Step = Int where it >= 1
 
@@ -91,25 +91,4 @@ pub fn learn(serials: [Serial], is_sample: Bool = false) -> Numbering? {
   usual = without_strays(sorted[..top + 1], sorted.size, if is_sample { 6 } else { 5 })
   step = if distinct_count(usual) >= run_size { common_step(usual) } else { 1 }
   Numbering { step, anchor: usual[0], top: sorted[top], reach }
-}
-
-// The most of these numbers that can be kept, in their order, so that none is below an earlier one.
-fn rising_count(serials: [Serial]) -> Int {
-  // For each count, the lowest number that so many can end with.
-  var ends = List<Serial>()
-  for serial in serials {
-    at = ends.partition_point(end => end <= serial)
-    if at == ends.size { ends.push(serial) } else { ends[at] = serial }
-  }
-
-  ends.size
-}
-
-// Whether the dates show that the numbers don't rise, as when they start again each day. Up to a
-// tenth of the pictures may be out of order, since some are added to old ads, or are strays.
-pub fn is_out_of_date_order(sampled: [Picture]) -> Bool {
-  dated = sampled
-    .filter_map(picture => picture.date.map(date => (date.day_number(), picture.serial)))
-    .sorted()
-  rising_count(dated.map(((_, serial)) => serial)) * 10 < dated.size * 9
 }

@@ -1,5 +1,6 @@
 // What a sample of the names shows before any is counted: how to read them, and what to try.
 import ./arrivals { Count }
+import ./date_order
 import ./learning
 import ./learning/masks { varying_positions }
 import ./numbering { Numbering }
@@ -47,6 +48,6 @@ pub fn Preview.new(sample: Sample, given: [Pattern], arrival_count: Count?) -> P
     example: readings.get(readings.size / 2)?.name,
     tried: schemes_to_try(sampled, max(sample.distinct_count(), arrival_count else 0)),
     numbering: numbering.learn(sampled.map(picture => picture.serial), is_sample),
-    is_out_of_date_order: numbering.is_out_of_date_order(sampled),
+    is_out_of_date_order: date_order.is_out_of_date_order(sampled),
   }
 }

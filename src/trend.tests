@@ -1,3 +1,5 @@
+import ./pictures { on_day }
+
 fn trend_of(seen: [Picture]) -> Trend {
   var trend = Trend(Numbering { step: 10, anchor: 0, top: 5000, reach: 1000 })
   for picture in seen { trend.add(picture) }
@@ -6,10 +8,6 @@ fn trend_of(seen: [Picture]) -> Trend {
 
 fn undated(serials: [Int]) -> List<Picture> {
   serials.map(serial => Picture { serial, date: none })
-}
-
-fn on_day(serial: Int, day: Int) -> Picture {
-  Picture { serial, date: time.Date.from_day_number(day) }
 }
 
 test "by default the folder doubles, and each ad has as many pictures as now" {
