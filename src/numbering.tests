@@ -5,17 +5,17 @@ fn rising(from: Int, step: Int, count: Int) -> List<Serial> {
 }
 
 expect learn([]) is none
-expect learned([500, 750, 1000]).step == 1
+expect learned([500, 750, 1000]).series.step == 1
 
 test "gaps that deleted ads have left aren't steps" {
   survivors = rising(1000, 1, 5000).filter(serial => serial * serial % 97 < 20)
-  expect learned(survivors).step == 1
-  expect learned(survivors.map(serial => serial * 10 + 3)).step == 10
+  expect learned(survivors).series.step == 1
+  expect learned(survivors.map(serial => serial * 10 + 3)).series.step == 10
 }
 
 test "strays change neither the step nor the top" {
   found = learned([99_999_999_999, 7, 50_004] + rising(10_003, 10, 5000))
-  expect found.step == 10 and found.top == 59_993
+  expect found.series.step == 10 and found.top == 59_993
   expect found.includes(60_003) and found.includes(3)
   expect not found.includes(60_004) and not found.includes(99_999_999_993)
 }
@@ -66,7 +66,7 @@ test "strays in under 5% of the names don't hide the step, wherever they lie" (
 ) {
   for odd in [strays.among(site), Strays { ..strays, share: 100 }.among(site)] {
     found = learned(site.serials() + odd)
-    expect found.step == site.step
+    expect found.series.step == site.step
     expect site.serials().all(serial => found.includes(serial))
     expect not odd.any(serial => found.includes(serial))
   }
@@ -84,7 +84,7 @@ test "a few strays don't hide a step that the site has changed to" (
     List.filled_by((60 + site.ads) * per_ad, i => site.start + i / per_ad * site.step)
   odd: List<Serial> = List.filled_by(later.size / 50, i => later[50 * i + 49] + 1)
   found = learned(rising(site.start - earlier, 1, earlier) + later + odd)
-  expect found.step == site.step and found.includes(site.start)
+  expect found.series.step == site.step and found.includes(site.start)
 }
 
 test "numbers in 5% of the names aren't strays" (site: Site) {
@@ -93,12 +93,12 @@ test "numbers in 5% of the names aren't strays" (site: Site) {
     i => site.start + i / site.most_pictures * 10,
   )
   fives: List<Serial> = List.filled_by(tens.size / 19, i => tens[19 * i + 18] + 5)
-  expect learned(tens + fives).step == 5
-  expect learned(tens + fives[1..]).step == 10
+  expect learned(tens + fives).series.step == 5
+  expect learned(tens + fives[1..]).series.step == 10
 }
 
 test "one ad with most of the pictures doesn't make strays of the others" {
   (step, pictures) = (each(1, 10), each(100, 500, 1000, 2000, 20_000))
   ads = rising(41_000, step, 100)
-  expect learned(ads + List.filled(pictures, ads[each(0, 50, 99)])).step == step
+  expect learned(ads + List.filled(pictures, ads[each(0, 50, 99)])).series.step == step
 }

@@ -60,12 +60,6 @@ pub fn Trend.add(edit self, picture: Picture) {
   if @numbering.includes(picture.serial) { keep_if_new(edit @newest, picture) }
 }
 
-// The sample is slow to show that the step has grown, as it does when a site adds a database.
-fn Trend.step(self) -> Count {
-  if @newest.size < newest_count { return @numbering.step }
-  numbering.common_step(@newest.map(picture => picture.serial))
-}
-
 // The bucket of the day that the site has reached, or none if half of its newest ads have no date.
 // A few may have a wrong one, so the days are real up to the first jump that's wider than a week
 // and than their middle half.
@@ -96,5 +90,6 @@ pub fn Trend.project(self, wanted: Count?) -> Arrivals? {
   coming = wanted else @picture_count
   ads_now = min(@ads.distinct_count(), @picture_count)  // An estimate can come out too high.
   ads = coming.mul_div(ads_now, @picture_count, :ceiling) else panic("a share is at most the whole")
-  Arrivals { pictures: coming, ads, newest: newest.serial, step: @step(), pace: @pace() }
+  step = @numbering.step_after(@newest.map(picture => picture.serial))
+  Arrivals { pictures: coming, ads, newest: newest.serial, step, pace: @pace() }
 }

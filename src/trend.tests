@@ -1,7 +1,9 @@
 import ./pictures { on_day }
 
+const tens = numbering.Series { step: 10, anchor: 0 }
+
 fn trend_of(seen: [Picture]) -> Trend {
-  var trend = Trend(Numbering { step: 10, anchor: 0, top: 5000, reach: 1000 })
+  var trend = Trend(Numbering { series: tens, top: 5000, reach: 1000 })
   for picture in seen { trend.add(picture) }
   trend
 }
@@ -44,7 +46,7 @@ test "the pace is the same, whatever odd dates a few of the newest ads have" (
   odd_dates: OddDates,
 ) {
   steady = List.filled_by(40 * per_day, ad => on_day(10 * ad, 20_000 + ad / per_day))
-  var trend = Trend(Numbering { step: 10, anchor: 0, top: 20_000, reach: 1000 })
+  var trend = Trend(Numbering { series: tens, top: 20_000, reach: 1000 })
   for picture in steady { trend.add(picture) }
   for at, odd in odd_dates {
     serial = 10 * (steady.size + at)
