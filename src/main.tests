@@ -1,8 +1,9 @@
 // These tests run the real main on a simulated machine.
 import server/scenarios { CommandResult, run_command, write_file }
+import ./end_to_end/helpers { ad_pictures, by_31, pairs, row }
 
 // Runs a test's commands on a machine whose folder `photos` has these names.
-fn with_photos(names: [Text], scene: fn()) {
+pub fn with_photos(names: [Text], scene: fn()) {
   scenarios.run(main, autostart: false, () => {
     for name in names { write_file("photos/{name}", "") }
     scene()
@@ -21,11 +22,6 @@ test "a folder that can't be read exits with 2" with scenarios {
       == CommandResult { exit_code: 2, stderr: "foldersplit: \"x\": no such file or folder\n" }
     expect run_command("photos/a.jpg").exit_code == 2
   })
-}
-
-// Three pictures for each of 200 ads.
-fn ad_pictures() -> List<Text> {
-  List.filled_by(600, i => "ad{41_000 + i / 3}_{1 + i % 3}.jpg")
 }
 
 test "the patterns are shown, and the first few names that fit none" with scenarios {
@@ -56,12 +52,6 @@ test "patterns that are given replace the learned ones" with scenarios {
     refused = run_command(`photos --pattern x{n}`)
     expect refused.exit_code == 2 and refused.stderr.contains(`it needs exactly one {ad}`)
   })
-}
-
-// The words of the table's row for a scheme, after its title.
-fn row(output: Str, title: Str) -> Text {
-  line = output.lines().first_where(line => line.starts_with("{title}  ")) else return "no such row"
-  line[title.size..].words().list().join(" ")
 }
 
 test "the real names expose lopsided schemes" with scenarios {
@@ -152,261 +142,6 @@ test "numbers that start again each day get a warning, and rising ones don't" wi
 
     for i in 0..600 { write_file("rising/202603{10 + i / 150}_{100 + i}.jpg", "") }
     expect not run_command("rising").stdout.contains("Warning")
-  })
-}
-
-test "the start of a hash isn't read as the ad's number" with scenarios {
-  names: List<Text> = [
-    "81c8727c62e800be708dbf37c4695dff_1000505.jpg",
-    "c4ca4238a0b923820dcc509a6f75849b_1000506.jpg",
-    "cfcd208495d565ef66e7dff9f98764da_1000505.jpg",
-  ]
-  with_photos(names, () => {
-    ran = run_command(`photos --pattern *{ad}.jpg`)
-    expect ran.exit_code == 1 and ran.stderr == ""
-    expect ran.stdout == """
-      Examined 3 names.
-
-      names  pattern    what varies (#)
-          0  *\{ad}.jpg
-
-      3 names fit no pattern:
-        81c8727c62e800be708dbf37c4695dff_1000505.jpg
-        c4ca4238a0b923820dcc509a6f75849b_1000506.jpg
-        cfcd208495d565ef66e7dff9f98764da_1000505.jpg
-
-      No scheme is recommended, since no ad's number was found. Try --pattern.
-
-      """
-  })
-}
-
-test "a hash has eight hex characters and two runs of digits, and is harmless after the ad"
-    with scenarios {
-  names: List<Text> = [
-    "1001.jpg",
-    "1002.jpg",
-    "1001a12.jpg",
-    "1002g123.jpg",
-    "1003abcd.jpg",
-    "1003_cfcd208495d5.jpg",
-    "1001a123.jpg",
-    "1002B123.jpg",
-  ]
-  with_photos(names, () => {
-    ran = run_command(`photos --pattern {ad}.jpg`)
-    expect ran.exit_code == 0 and ran.stderr == ""
-    expect ran.stdout == """
-      Examined 8 names.
-
-      names  pattern   what varies (#)
-          6  \{ad}.jpg  100#.jpg
-
-      2 names fit no pattern:
-        1001a123.jpg
-        1002B123.jpg
-
-      Later means after 6 more pictures, for about 3 ads.
-      Their numbers rise by 1 from 1003.
-
-      Schemes use the ad's number or date. A folder is overfull above 10,000 files.
-                                empty  fullest  empty  fullest  most new
-      scheme           folders    now      now  later    later    in one  verdict
-      first digit           10      9        6      9       12         6  fits, but lopsided
-      first 2 digits       100     99        6     99       12         6  fits, but lopsided
-      last digit            10      7        2      4        2         2  fits, but lopsided
-      last 2 digits        100     97        2     94        2         2  fits, but lopsided
-      remainder by 16       16     13        2     10        2         2  fits, but lopsided
-      remainder by 31       31     28        2     25        2         2  fits, but lopsided
-      remainder by 64       64     61        2     58        2         2  fits, but lopsided
-      remainder by 97       97     94        2     91        2         2  fits, but lopsided
-
-      Recommended: last digit
-        Now: 10 folders, 7 empty. The fullest is other/, with 2 files.
-        Later: 10 folders, 4 empty. The fullest is other/, with 2 files.
-        For example, 1002g123.jpg goes in 2/.
-        Names that fit no pattern go in other/.
-
-      """
-  })
-}
-
-test "a given pattern reads a hash only in a name that it matches from end to end" with scenarios {
-  names: List<Text> = [
-    "1000123a1.jpg",
-    "1000123a2.jpg",
-    "1000124a1.jpg",
-    "1000124b2.jpg",
-  ]
-  with_photos(names, () => {
-    ran = run_command(`photos --pattern {ad}a{n}.jpg`)
-    expect ran.exit_code == 0 and ran.stderr == ""
-    expect ran.stdout == """
-      Examined 4 names.
-
-      names  pattern       what varies (#)
-          3  \{ad}a\{n}.jpg  100012#a#.jpg
-
-      1 name fits no pattern:
-        1000124b2.jpg
-
-      Later means after 3 more pictures, for about 2 ads.
-      Their numbers rise by 1 from 1000124.
-
-      Schemes use the ad's number or date. A folder is overfull above 10,000 files.
-                                empty  fullest  empty  fullest  most new
-      scheme           folders    now      now  later    later    in one  verdict
-      first digit           10      9        3      9        6         3  fits, but lopsided
-      first 2 digits       100     99        3     99        6         3  fits, but lopsided
-      last digit            10      8        2      6        2         2  fits, but lopsided
-      last 2 digits        100     98        2     96        2         2  fits, but lopsided
-      remainder by 16       16     14        2     12        2         2  fits, but lopsided
-      remainder by 31       31     29        2     27        2         2  fits, but lopsided
-      remainder by 64       64     62        2     60        2         2  fits, but lopsided
-      remainder by 97       97     95        2     93        2         2  fits, but lopsided
-
-      Recommended: last digit
-        Now: 10 folders, 8 empty. The fullest is 3/, with 2 files.
-        Later: 10 folders, 6 empty. The fullest is 3/, with 2 files.
-        For example, 1000123a2.jpg goes in 3/.
-        Names that fit no pattern go in other/.
-
-      """
-  })
-}
-
-test "names that start with a hash fit no pattern" with scenarios {
-  names: List<Text> = [
-    "6554c9cc1ce51_1000500.jpg",
-    "6557c2cc8ce43_1000500.jpg",
-    "6559c4cc7ce12_1000500.jpg",
-    "6561c3cc2ce96_1000501.jpg",
-    "6563c8cc5ce27_1000501.jpg",
-    "6568c1cc3ce70_1000501.jpg",
-  ]
-  with_photos(names, () => {
-    ran = run_command("photos")
-    expect ran.exit_code == 1 and ran.stderr == ""
-    expect ran.stdout == """
-      Examined 6 names.
-
-      No pattern was found.
-
-      6 names fit no pattern:
-        6554c9cc1ce51_1000500.jpg
-        6557c2cc8ce43_1000500.jpg
-        6559c4cc7ce12_1000500.jpg
-        6561c3cc2ce96_1000501.jpg
-        6563c8cc5ce27_1000501.jpg
-        and 1 more
-
-      No scheme is recommended, since no ad's number was found. Try --pattern.
-
-      """
-  })
-}
-
-test "names that are only a hash fit no pattern" with scenarios {
-  names: List<Text> = [
-    "3094f7712860.jpg",
-    "57f093316248.jpg",
-    "66120f481937.jpg",
-    "812f40397215.jpg",
-  ]
-  with_photos(names, () => {
-    ran = run_command("photos")
-    expect ran.exit_code == 1 and ran.stderr == ""
-    expect ran.stdout == """
-      Examined 4 names.
-
-      No pattern was found.
-
-      4 names fit no pattern:
-        3094f7712860.jpg
-        57f093316248.jpg
-        66120f481937.jpg
-        812f40397215.jpg
-
-      No scheme is recommended, since no ad's number was found. Try --pattern.
-
-      """
-  })
-}
-
-test "names that start with a hash go in other/, beside ordinary ones" with scenarios {
-  names: List<Text> = [
-    "ad1000121_1.jpg",
-    "ad1000121_2.jpg",
-    "ad1000122_1.jpg",
-    "ad1000122_2.jpg",
-    "ad1000123_1.jpg",
-    "ad1000123_2.jpg",
-    "ad1000122_c4ca4238a0b9.jpg",
-    "2906d548_1000123.jpg",
-    "4417d392_1000121.jpg",
-    "8830d761_1000122.jpg",
-  ]
-  with_photos(names, () => {
-    ran = run_command("photos --limit 5")
-    expect ran.exit_code == 0 and ran.stderr == ""
-    expect ran.stdout == """
-      Examined 10 names.
-
-      names  pattern         what varies (#)
-          7  ad\{ad}_\{n}.jpg  ad100012#_#.jpg
-
-      3 names fit no pattern:
-        2906d548_1000123.jpg
-        4417d392_1000121.jpg
-        8830d761_1000122.jpg
-
-      Later means after 7 more pictures, for about 3 ads.
-      Their numbers rise by 1 from 1000123.
-
-      Schemes use the ad's number or date. A folder is overfull above 5 files.
-                                empty  fullest  empty  fullest  most new
-      scheme           folders    now      now  later    later    in one  verdict
-      first digit           10      9        7      9       14         7  all new in one overfull folder
-      first 2 digits       100     99        7     99       14         7  all new in one overfull folder
-      last digit            10      7        3      4        3         3  fits, but lopsided
-      last 2 digits        100     97        3     94        3         3  fits, but lopsided
-      remainder by 16       16     13        3     10        3         3  fits, but lopsided
-      remainder by 31       31     28        3     25        3         3  fits, but lopsided
-      remainder by 64       64     61        3     58        3         3  fits, but lopsided
-      remainder by 97       97     94        3     91        3         3  fits, but lopsided
-
-      Recommended: last digit
-        Now: 10 folders, 7 empty. The fullest is other/, with 3 files.
-        Later: 10 folders, 4 empty. The fullest is other/, with 3 files.
-        For example, ad1000122_2.jpg goes in 2/.
-        Names that fit no pattern go in other/.
-
-      """
-  })
-}
-
-test "a hash that every name shares makes no pattern either" with scenarios {
-  names: List<Text> = [
-    "a1b2c3d4_img_1000121.jpg",
-    "a1b2c3d4_img_1000122.jpg",
-    "a1b2c3d4_img_1000123.jpg",
-  ]
-  with_photos(names, () => {
-    ran = run_command("photos")
-    expect ran.exit_code == 1 and ran.stderr == ""
-    expect ran.stdout == """
-      Examined 3 names.
-
-      No pattern was found.
-
-      3 names fit no pattern:
-        a1b2c3d4_img_1000121.jpg
-        a1b2c3d4_img_1000122.jpg
-        a1b2c3d4_img_1000123.jpg
-
-      No scheme is recommended, since no ad's number was found. Try --pattern.
-
-      """
   })
 }
 
@@ -806,8 +541,6 @@ test "other warnings don't stop a plan" with scenarios {
   })
 }
 
-const by_31 = "foldersplit plan 1\nscheme remainder by 31\nlearned ad\{ad}_\{n}.jpg\n"
-
 test "--moves lists each name's folder, and skips subfolders" with scenarios {
   with_photos(["2025/04/20250430_41000_1.jpg", "other/Thumbs.db", "20250501_41001_1.jpg"], () => {
     write_file(
@@ -1021,11 +754,6 @@ test "--check exits with 0 when every name is in place" with scenarios {
     expect run_command("photos --check plan.txt")
       == CommandResult { stdout: "Checked 4 names.\nEvery name is in place.\n" }
   })
-}
-
-// Two pictures for each of this many ads, from 41,000.
-fn pairs(ads: Int) -> List<Text> {
-  List.filled_by(2 * ads, i => "{41_000 + i / 2}_{1 + i % 2}.jpg")
 }
 
 // Two pictures for each of 30 ads, which come three to a day.
