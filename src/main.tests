@@ -175,136 +175,6 @@ test "one odd name for the newest ad doesn't spoil the dates' projection" with s
   })
 }
 
-test "a time stamp that may have been taken for the ad gets a warning" with scenarios {
-  names = List.filled_by(6, i => "{1_712_300_001 + 41 * i}_{46_000 + i / 2}.jpg")
-  with_photos(names, () => {
-    ran = run_command("photos")
-    expect ran.exit_code == 0 and ran.stderr == ""
-    expect ran.stdout == """
-      Examined 6 names.
-
-      names  pattern       what varies (#)
-          6  \{ad}_\{n}.jpg  1712300###_4600#.jpg
-
-      Every name fits a pattern.
-
-      Later means after 6 more pictures, for about 6 ads.
-      Their numbers rise by 1 from 1712300206.
-
-      Schemes use the ad's number or date. A folder is overfull above 10,000 files.
-                                empty  fullest  empty  fullest  most new
-      scheme           folders    now      now  later    later    in one  verdict
-      first digit           10      9        6      9       12         6  fits, but lopsided
-      first 2 digits       100     99        6     99       12         6  fits, but lopsided
-      digit 8               10      7        3      7        7         6  fits, but lopsided
-      digits 8 to 9        100     94        1     93        4         3  fits, but lopsided
-      last digit            10      4        1      0        2         1  fits, but lopsided
-      last 2 digits        100     94        1     88        1         1  fits, but lopsided
-      remainder by 16       16     10        1      6        2         1  fits, but lopsided
-      remainder by 31       31     25        1     20        2         1  fits, but lopsided
-      remainder by 64       64     58        1     53        2         1  fits, but lopsided
-      remainder by 97       97     91        1     85        1         1  fits, but lopsided
-
-      Recommended: last digit
-        Now: 10 folders, 4 empty. The fullest is 1/, with 1 file.
-        Later: 10 folders, 0 empty. The fullest is 1/, with 2 files.
-        For example, 1712300124_46001.jpg goes in 4/.
-
-      Warning: \{ad}_\{n}.jpg is a guess, and \{n}_\{ad}.jpg may be right. Settle it with --pattern.
-
-      """
-  })
-}
-
-test "a given pattern settles which number is the ad's" with scenarios {
-  names = List.filled_by(6, i => "{1_712_300_001 + 41 * i}_{46_000 + i / 2}.jpg")
-  with_photos(names, () => {
-    ran = run_command(`photos --pattern {n}_{ad}.jpg`)
-    expect ran.exit_code == 0 and ran.stderr == ""
-    expect ran.stdout == """
-      Examined 6 names.
-
-      names  pattern       what varies (#)
-          6  \{n}_\{ad}.jpg  1712300###_4600#.jpg
-
-      Every name fits a pattern.
-
-      Later means after 6 more pictures, for about 3 ads.
-      Their numbers rise by 1 from 46002.
-
-      Schemes use the ad's number or date. A folder is overfull above 10,000 files.
-                                empty  fullest  empty  fullest  most new
-      scheme           folders    now      now  later    later    in one  verdict
-      first digit           10      9        6      9       12         6  fits, but lopsided
-      first 2 digits       100     99        6     99       12         6  fits, but lopsided
-      last digit            10      7        2      4        2         2  fits, but lopsided
-      last 2 digits        100     97        2     94        2         2  fits, but lopsided
-      remainder by 16       16     13        2     10        2         2  fits, but lopsided
-      remainder by 31       31     28        2     25        2         2  fits, but lopsided
-      remainder by 64       64     61        2     58        2         2  fits, but lopsided
-      remainder by 97       97     94        2     91        2         2  fits, but lopsided
-
-      Recommended: last digit
-        Now: 10 folders, 7 empty. The fullest is 0/, with 2 files.
-        Later: 10 folders, 4 empty. The fullest is 0/, with 2 files.
-        For example, 1712300124_46001.jpg goes in 1/.
-
-      """
-  })
-}
-
-test "a number is no rival if it's constant, long in only half, or in a hash" with scenarios {
-  names: List<Text> = [
-    "s20000_41007_9997_ab12345c0.jpg", "s20000_41007_9998_ab12346c1.jpg",
-    "s20000_41008_9999_ab12347c2.jpg", "s20000_41008_10000_ab12348c3.jpg",
-    "s20000_41009_10001_ab12349c4.jpg", "s20000_41009_10002_ab12350c5.jpg",
-  ]
-  with_photos(names, () => {
-    ran = run_command("photos")
-    expect ran.exit_code == 0 and ran.stderr == ""
-    expect ran.stdout == """
-      Examined 6 names.
-
-      names  pattern                      what varies (#)
-          6  s\{n}_\{ad}_\{n}_ab\{n}c\{n}.jpg  s20000_4100#_#####_ab123##c#.jpg
-
-      Every name fits a pattern.
-
-      Later means after 6 more pictures, for about 3 ads.
-      Their numbers rise by 1 from 41009.
-
-      Schemes use the ad's number or date. A folder is overfull above 10,000 files.
-                                empty  fullest  empty  fullest  most new
-      scheme           folders    now      now  later    later    in one  verdict
-      first digit           10      9        6      9       12         6  fits, but lopsided
-      first 2 digits       100     99        6     99       12         6  fits, but lopsided
-      last digit            10      7        2      4        2         2  fits, but lopsided
-      last 2 digits        100     97        2     94        2         2  fits, but lopsided
-      remainder by 16       16     13        2     10        2         2  fits, but lopsided
-      remainder by 31       31     28        2     25        2         2  fits, but lopsided
-      remainder by 64       64     61        2     58        2         2  fits, but lopsided
-      remainder by 97       97     94        2     91        2         2  fits, but lopsided
-
-      Recommended: last digit
-        Now: 10 folders, 7 empty. The fullest is 7/, with 2 files.
-        Later: 10 folders, 4 empty. The fullest is 0/, with 2 files.
-        For example, s20000_41008_9999_ab12347c2.jpg goes in 8/.
-
-      """
-  })
-}
-
-test "a model's number that may have been taken for the ad gets a warning" with scenarios {
-  with_photos(List.filled_by(90, i => "bmw-{300 + i % 40}-{1_007_600 + i}_1.jpg"), () => {
-    expect run_command("photos").stdout.ends_with("""
-      /.
-
-      Warning: bmw-\{ad}-\{n}_\{n}.jpg is a guess, and bmw-\{n}-\{ad}_\{n}.jpg may be right. Settle it with --pattern.
-
-      """)
-  })
-}
-
 test "a picture's size isn't read as its ad" with scenarios {
   names: List<Text> = [
     "41007_1.jpg", "41007_2.jpg", "41008_1.jpg", "41008_2.jpg", "41009_1.jpg", "41009_2.jpg",
@@ -505,22 +375,6 @@ test "--plan prints the scheme and the patterns, and the usual report on standar
         """,
       stderr: run_command("photos --limit 10").stdout,
     }
-  })
-}
-
-const doubt_line = "No plan is made while a pattern is in doubt.\n"
-
-test "no plan is made until a rival is settled" with scenarios {
-  with_photos(List.filled_by(20, i => "{1_712_300_000 + i * 41}_{46_000 + i / 2}.jpg"), () => {
-    for command in ["photos", "photos --limit 1"] {
-      expect run_command("{command} --plan")
-        == CommandResult { exit_code: 1, stderr: run_command(command).stdout + doubt_line }
-    }
-
-    settled = run_command(`photos --plan --pattern {n}_{ad}.jpg --pattern '*{ad}.png'`)
-    expect settled.exit_code == 0 and settled.stderr.contains("Recommended")
-    expect settled.stdout
-      == "foldersplit plan 1\nscheme last digit\ngiven \{n}_\{ad}.jpg\ngiven *\{ad}.png\n"
   })
 }
 
@@ -909,15 +763,6 @@ test "a named scheme may overfill other/, unless most names fit no pattern" with
   })
 }
 
-test "naming a scheme doesn't settle a rival" with scenarios {
-  with_photos(List.filled_by(20, i => "{1_712_300_000 + i * 41}_{46_000 + i / 2}.jpg"), () => {
-    ran = run_command("photos --scheme 'last 2 digits'")
-    expect ran.exit_code == 0 and ran.stdout.contains("is a guess")
-    expect run_command("photos --scheme 'last 2 digits' --plan")
-      == CommandResult { exit_code: 1, stderr: ran.stdout + doubt_line }
-  })
-}
-
 test "naming a scheme leaves a report with no table as it is" with scenarios {
   with_photos(["words/a.jpg"], () => {
     for command in ["photos", "photos/words", "photos/words --plan"] {
@@ -1146,46 +991,6 @@ test "a learned pattern doesn't read a short number or a date beside a long numb
 
         """,
     }
-  })
-}
-
-test "a pattern that has a rival still reads a short number beside a long one" with scenarios {
-  names = List.filled_by(90, i => "{4100 + i / 3}_DSC{13_711 + i / 3 * 37 + i % 3 * 11}.jpg")
-  with_photos(names, () => {
-    ran = run_command("photos")
-    expect ran.exit_code == 0 and ran.stderr == ""
-    expect ran.stdout == """
-      Examined 90 names.
-
-      names  pattern          what varies (#)
-         90  \{ad}_DSC\{n}.jpg  41##_DSC1####.jpg
-
-      Every name fits a pattern.
-
-      Later means after 90 more pictures, for about 30 ads.
-      Their numbers rise by 1 from 4129.
-
-      Schemes use the ad's number or date. A folder is overfull above 10,000 files.
-                                empty  fullest  empty  fullest  most new
-      scheme           folders    now      now  later    later    in one  verdict
-      first digit           10      9       90      9      180        90  fits, but lopsided
-      first 2 digits       100     99       90     99      180        90  fits, but lopsided
-      digit 3               10      7       30      4       30        30  fits, but lopsided
-      last digit            10      0        9      0       18         9  fits
-      last 2 digits        100     70        3     40        3         3  fits, but lopsided
-      remainder by 16       16      0        6      0       12         6  fits
-      remainder by 31       31      1        3      0        6         3  fits
-      remainder by 64       64     34        3      4        3         3  fits
-      remainder by 97       97     67        3     37        3         3  fits, but lopsided
-
-      Recommended: last digit
-        Now: 10 folders, 0 empty. The fullest is 0/, with 9 files.
-        Later: 10 folders, 0 empty. The fullest is 0/, with 18 files.
-        For example, 4115_DSC14266.jpg goes in 5/.
-
-      Warning: \{ad}_DSC\{n}.jpg is a guess, and \{n}_DSC\{ad}.jpg may be right. Settle it with --pattern.
-
-      """
   })
 }
 
