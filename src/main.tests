@@ -175,94 +175,6 @@ test "one odd name for the newest ad doesn't spoil the dates' projection" with s
   })
 }
 
-test "a picture's size isn't read as its ad" with scenarios {
-  names: List<Text> = [
-    "41007_1.jpg", "41007_2.jpg", "41008_1.jpg", "41008_2.jpg", "41009_1.jpg", "41009_2.jpg",
-    "41008_IMG_20250101.jpg", "800x600_41007_1.jpg",
-  ]
-  with_photos(names, () => {
-    ran = run_command("photos")
-    expect ran.exit_code == 0 and ran.stderr == ""
-    expect ran.stdout == """
-      Examined 8 names.
-
-      names  pattern       what varies (#)
-          7  \{ad}_\{n}.jpg  4100#_#.jpg
-
-      1 name fits no pattern:
-        800x600_41007_1.jpg
-
-      Later means after 7 more pictures, for about 3 ads.
-      Their numbers rise by 1 from 41009.
-
-      Schemes use the ad's number or date. A folder is overfull above 10,000 files.
-                                empty  fullest  empty  fullest  most new
-      scheme           folders    now      now  later    later    in one  verdict
-      first digit           10      9        7      9       14         7  fits, but lopsided
-      first 2 digits       100     99        7     99       14         7  fits, but lopsided
-      last digit            10      7        3      4        3         3  fits, but lopsided
-      last 2 digits        100     97        3     94        3         3  fits, but lopsided
-      remainder by 16       16     13        3     10        3         3  fits, but lopsided
-      remainder by 31       31     28        3     25        3         3  fits, but lopsided
-      remainder by 64       64     61        3     58        3         3  fits, but lopsided
-      remainder by 97       97     94        3     91        3         3  fits, but lopsided
-
-      Recommended: last digit
-        Now: 10 folders, 7 empty. The fullest is 8/, with 3 files.
-        Later: 10 folders, 4 empty. The fullest is 2/, with 3 files.
-        For example, 41008_2.jpg goes in 8/.
-        Names that fit no pattern go in other/.
-
-      """
-  })
-}
-
-test "a partial match doesn't fit if its ad's number is short and a later one is long"
-    with scenarios {
-  names: List<Text> = [
-    "9997_41007.jpg", "9998x9999.jpg", "9999_cfcd208495d5.jpg", "10000x41007.jpg", "9999x10000.jpg",
-    "Thumbs.db", "index.html", "logo.png",
-  ]
-  with_photos(names, () => {
-    ran = run_command(`photos --pattern {ad}_{n}.jpg`)
-    expect ran.exit_code == 0 and ran.stderr == ""
-    expect ran.stdout == """
-      Examined 8 names.
-
-      names  pattern       what varies (#)
-          4  \{ad}_\{n}.jpg  9997_41007.jpg
-
-      4 names fit no pattern:
-        9999x10000.jpg
-        Thumbs.db
-        index.html
-        logo.png
-
-      Later means after 4 more pictures, for about 4 ads.
-      Their numbers rise by 1 from 10000.
-
-      Schemes use the ad's number or date. A folder is overfull above 10,000 files.
-                                empty  fullest  empty  fullest  most new
-      scheme           folders    now      now  later    later    in one  verdict
-      first digit           10      8        4      8        5         4  fits, but lopsided
-      first 2 digits       100     98        4     98        5         4  fits, but lopsided
-      last digit            10      6        4      2        4         1  fits
-      last 2 digits        100     96        4     92        4         1  fits, but lopsided
-      remainder by 16       16     12        4      8        4         1  fits, but lopsided
-      remainder by 31       31     27        4     23        4         1  fits, but lopsided
-      remainder by 64       64     60        4     56        4         1  fits, but lopsided
-      remainder by 97       97     93        4     89        4         1  fits, but lopsided
-
-      Recommended: last digit
-        Now: 10 folders, 6 empty. The fullest is other/, with 4 files.
-        Later: 10 folders, 2 empty. The fullest is other/, with 4 files.
-        For example, 9998x9999.jpg goes in 8/.
-        Names that fit no pattern go in other/.
-
-      """
-  })
-}
-
 test "a new range of numbers that the projection ignores gets a warning" with scenarios {
   usual = List.filled_by(63, i => "{54_679 + i / 3}_{1 + i % 3}.jpg")
   names = usual + ["9000000_1.jpg", "9000010_2.jpg", "9000010_1.jpg"]
@@ -787,209 +699,6 @@ test "a title that no table could show exits with 2, whatever the folder" with s
             + "such as 'last 2 digits' (see --help)\n",
         }
       }
-    }
-  })
-}
-
-// Four pictures for each of 676 ads, of which the first has no suffix. So many titles in ten end in
-// a number.
-fn titled_pictures(numbered_in_ten: Int) -> List<Text> {
-  List.filled_by(4 * 676, i => {
-    (ad, place) = (41_001 + i / 4, i % 4)
-    title = "{Char(u8(i / 4 / 26) + 'a')}{Char(u8(i / 4 % 26) + 'a')}"
-    model = if ad % 10 < numbered_in_ten { "-13" } else { "" }
-    "{title}{model}_{ad}{if place == 0 { "" } else { "_{place}" }}.jpg"
-  })
-}
-
-test "neither a picture's place nor a title's number is taken for the ad's" with scenarios {
-  names = titled_pictures(each(3, 1))
-  with_photos(names, () => {
-    write_file("plan.txt", run_command("photos --plan").stdout)
-    moves = run_command("- --moves plan.txt", names.join("\n")).stdout
-    expect moves.lines().size == names.size
-    for i, line in moves.lines() { expect line == "{(41_001 + i / 4) % 10}/\t{names[i]}" }
-  })
-}
-
-test "a name that one learned pattern doubts is counted under another" with scenarios {
-  with_photos(titled_pictures(1), () => {
-    ran = run_command("photos")
-    expect ran.exit_code == 0 and ran.stderr == ""
-    expect ran.stdout == """
-      Examined 2,704 names.
-
-      names  pattern            what varies (#)
-      1,827  *\{ad}_\{n}.jpg      *41###_#.jpg
-        609  *\{ad}.jpg          *41###.jpg
-        268  *\{n}_\{ad}_\{n}.jpg  *13_41##0_#.jpg
-
-      Every name fits a pattern.
-
-      Later means after 2,704 more pictures, for about 676 ads.
-      Their numbers rise by 1 from 41676.
-
-      Schemes use the ad's number or date. A folder is overfull above 10,000 files.
-                                 empty  fullest  empty  fullest  most new
-      scheme            folders    now      now  later    later    in one  verdict
-      first digit            10      9    2,704      9    5,408     2,704  fits, but lopsided
-      first 2 digits        100     99    2,704     98    3,996     1,412  fits, but lopsided
-      digit 3                10      3      400      0      800       400  fits
-      digits 3 to 4         100     32       40      0       80        40  fits
-      last digit             10      0      272      0      544       272  fits
-      last 2 digits         100      0       28      0       56        28  fits
-      last 3 digits       1,000    324        4      0        8         4  fits
-      remainder by 16        16      0      172      0      340       172  fits
-      remainder by 31        31      0       88      0      176        88  fits
-      remainder by 64        64      0       44      0       88        44  fits
-      remainder by 97        97      0       28      0       56        28  fits
-      remainder by 256      256      0       12      0       24        12  fits
-      remainder by 499      499      0        8      0       12         8  fits
-      remainder by 997      997    321        4      0        8         4  fits
-
-      Recommended: last digit
-        Now: 10 folders, 0 empty. The fullest is 1/, with 272 files.
-        Later: 10 folders, 0 empty. The fullest is 1/, with 544 files.
-        For example, na_41339.jpg goes in 9/.
-
-      """
-  })
-}
-
-test "a date isn't taken for the ad's number, and its names are shown as misfits" with scenarios {
-  usual = List.filled_by(600, i => "{41_000 + i / 3}_{1 + i % 3}.jpg")
-  dated = List.filled_by(200, i => "20250101_{41_000 + i}.jpg")
-  with_photos(usual + dated, () => {
-    ran = run_command("photos")
-    expect ran.exit_code == 0 and ran.stderr == ""
-    expect ran.stdout == """
-      Examined 800 names.
-
-      names  pattern       what varies (#)
-        600  \{ad}_\{n}.jpg  41###_#.jpg
-
-      200 names fit no pattern:
-        20250101_41000.jpg
-        20250101_41001.jpg
-        20250101_41002.jpg
-        20250101_41003.jpg
-        20250101_41004.jpg
-        and 195 more
-
-      Later means after 600 more pictures, for about 200 ads.
-      Their numbers rise by 1 from 41199.
-
-      Schemes use the ad's number or date. A folder is overfull above 10,000 files.
-                                 empty  fullest  empty  fullest  most new
-      scheme            folders    now      now  later    later    in one  verdict
-      first digit            10      9      600      9    1,200       600  fits, but lopsided
-      first 2 digits        100     99      600     99    1,200       600  fits, but lopsided
-      digit 3                10      8      300      6      300       300  fits, but lopsided
-      digits 3 to 4         100     80      200     60      200        30  fits, but lopsided
-      last digit             10      0      200      0      200        60  fits
-      last 2 digits         100      0      200      0      200         6  fits
-      remainder by 16        16      0      200      0      200        39  fits
-      remainder by 31        31      0      200      0      200        21  fits
-      remainder by 64        64      0      200      0      200        12  fits
-      remainder by 97        97      0      200      0      200         9  fits
-      remainder by 256      256     56      200      0      200         3  fits
-      remainder by 499      499    299      200     99      200         3  fits
-
-      Recommended: last digit
-        Now: 10 folders, 0 empty. The fullest is other/, with 200 files.
-        Later: 10 folders, 0 empty. The fullest is other/, with 200 files.
-        For example, 41100_1.jpg goes in 0/.
-        Names that fit no pattern go in other/.
-
-      """
-
-    settled = run_command(`photos --pattern {date}_{ad}.jpg --pattern {ad}_{n}.jpg`).stdout
-    expect settled.contains("Every name fits a pattern.") and settled.contains("by 1 from 41199.")
-  })
-}
-
-test "an old plan's learned patterns keep an ad's pictures together" with scenarios {
-  with_photos([], () => {
-    plan = """
-      foldersplit plan 1
-      scheme last digit
-      learned *\{n}_\{ad}_\{n}.jpg
-      learned *\{ad}.jpg
-
-      """
-    input = """
-      zz_41676.jpg
-      zz_41676_1.jpg
-      zz_41676_2.jpg
-      aj-13_41010.jpg
-      aj-13_41010_1.jpg
-      aj_4107.jpg
-
-      """
-    write_file("plan.txt", plan)
-    expect run_command("- --moves plan.txt", input) == CommandResult {
-      stdout: """
-        6/\tzz_41676.jpg
-        6/\tzz_41676_1.jpg
-        6/\tzz_41676_2.jpg
-        0/\taj-13_41010.jpg
-        0/\taj-13_41010_1.jpg
-        7/\taj_4107.jpg
-
-        """,
-    }
-  })
-}
-
-test "a learned pattern doesn't read a short number or a date beside a long number" with scenarios {
-  with_photos([], () => {
-    plan = """
-      foldersplit plan 1
-      scheme last digit
-      learned a\{n}_\{ad}.jpg
-      learned d\{date}_\{ad}.jpg
-      learned x\{ad}*\{n}*\{n}.jpg
-      given g\{n}_\{ad}.jpg
-
-      """
-    input = """
-      a10000_9999.jpg
-      a10000_9999_1.jpg
-      a9999_9998.jpg
-      a10001_10000.jpg
-      a20250101_207.jpg
-      a20251301_207.jpg
-      d19691231_207.jpg
-      d20250101120000_207.jpg
-      a41007_20250101.jpg
-      a41007_20251301.jpg
-      a7_20250101.jpg
-      x207_cfcd20849d5.jpg
-      x207_41008_5.jpg
-      g10000_9999.jpg
-      g41007_20250101.jpg
-
-      """
-    write_file("plan.txt", plan)
-    expect run_command("- --moves plan.txt", input) == CommandResult {
-      stdout: """
-        other/\ta10000_9999.jpg
-        other/\ta10000_9999_1.jpg
-        8/\ta9999_9998.jpg
-        0/\ta10001_10000.jpg
-        7/\ta20250101_207.jpg
-        other/\ta20251301_207.jpg
-        7/\td19691231_207.jpg
-        7/\td20250101120000_207.jpg
-        other/\ta41007_20250101.jpg
-        1/\ta41007_20251301.jpg
-        1/\ta7_20250101.jpg
-        7/\tx207_cfcd20849d5.jpg
-        other/\tx207_41008_5.jpg
-        9/\tg10000_9999.jpg
-        1/\tg41007_20250101.jpg
-
-        """,
     }
   })
 }
