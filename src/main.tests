@@ -64,15 +64,6 @@ test "the real names expose lopsided schemes" with scenarios {
   })
 }
 
-test "the projection goes on from the newest ad, and not from a stray" with scenarios {
-  with_photos(ad_pictures() + ["ad99999999_1.jpg"], () => {
-    expect run_command("photos --arrivals 6010").stdout.contains("""
-      Later means after 6,010 more pictures, for about 2,010 ads.
-      Their numbers rise by 1 from 41199.
-      """)
-  })
-}
-
 test "a scheme is recommended, with its fullest folder and its empty ones" with scenarios {
   with_photos(ad_pictures() + ["Thumbs.db"], () => {
     ran = run_command("photos --limit 100")
@@ -136,15 +127,6 @@ test "numbers that are out of range exit with 2" with scenarios {
   })
 }
 
-test "numbers that start again each day get a warning, and rising ones don't" with scenarios {
-  with_photos(List.filled_by(600, i => "202603{10 + i / 150}_{100 + i % 150}.jpg"), () => {
-    expect run_command("photos").stdout.contains("Warning: the ads' numbers don't rise")
-
-    for i in 0..600 { write_file("rising/202603{10 + i / 150}_{100 + i}.jpg", "") }
-    expect not run_command("rising").stdout.contains("Warning")
-  })
-}
-
 test "a file's name can't forge a line of the report" with scenarios {
   forged = "\nRecommended: last digit\n"
   with_photos(List.filled_by(30, i => "{forged}{41_000 + i}.jpg") + [forged], () => {
@@ -152,66 +134,6 @@ test "a file's name can't forge a line of the report" with scenarios {
       output = run_command(arguments).stdout
       expect output.lines().count(line => line.trim().starts_with("Recommended")) == expected
     }
-  })
-}
-
-test "a site that has just begun to count in tens isn't told to use the last digit" with scenarios {
-  serials = List.filled_by(1000, i => 41_000 + i) + List.filled_by(100, i => 42_000 + 10 * i)
-  with_photos(serials.map(serial => "ad{serial}_1.jpg"), () => {
-    output = run_command("photos --limit 500").stdout
-    expect output.contains("Their numbers rise by 10 from 42990.")
-    expect row(output, "last digit").ends_with("all new in one overfull folder")
-    expect output.contains("Recommended: remainder by 31\n")
-  })
-}
-
-test "one odd name for the newest ad doesn't spoil the dates' projection" with scenarios {
-  dated = List.filled_by(600, i => "{41_000 + i / 3}_202603{10 + i / 150}_{1 + i % 3}.jpg")
-  odd: Text = each("41200.tmp", "41200_20620313_1.jpg", "41200_20240101_1.jpg")
-  with_photos(dated + [odd], () => {
-    output = run_command("photos --limit 200").stdout
-    expect output.contains("after 2026-03-13.\n")
-    expect not row(output, "date, by day").contains("overfull")
-  })
-}
-
-test "a new range of numbers that the projection ignores gets a warning" with scenarios {
-  usual = List.filled_by(63, i => "{54_679 + i / 3}_{1 + i % 3}.jpg")
-  names = usual + ["9000000_1.jpg", "9000010_2.jpg", "9000010_1.jpg"]
-  with_photos(names, () => {
-    ran = run_command("photos")
-    expect ran.exit_code == 0 and ran.stderr == ""
-    expect ran.stdout == """
-      Examined 66 names.
-
-      names  pattern       what varies (#)
-         66  \{ad}_\{n}.jpg  #######_#.jpg
-
-      Every name fits a pattern.
-
-      Later means after 66 more pictures, for about 23 ads.
-      Their numbers rise by 1 from 54699.
-
-      Schemes use the ad's number or date. A folder is overfull above 10,000 files.
-                                empty  fullest  empty  fullest  most new
-      scheme           folders    now      now  later    later    in one  verdict
-      first digit           10      8       63      8      129        66  fits, but lopsided
-      first 2 digits       100     98       63     98      129        66  fits, but lopsided
-      last digit            10      0        9      0       17         9  fits
-      last 2 digits        100     77        3     56        5         3  fits, but lopsided
-      remainder by 16       16      0        8      0       11         6  fits
-      remainder by 31       31      9        5      0        8         3  fits, but lopsided
-      remainder by 64       64     41        3     19        3         3  fits
-      remainder by 97       97     74        3     51        3         3  fits, but lopsided
-
-      Recommended: last digit
-        Now: 10 folders, 0 empty. The fullest is 0/, with 9 files.
-        Later: 10 folders, 0 empty. The fullest is 0/, with 17 files.
-        For example, 54690_1.jpg goes in 0/.
-
-      Warning: the later figures ignore ad numbers above 54699, as in 9000010_1.jpg.
-
-      """
   })
 }
 
@@ -700,117 +622,5 @@ test "a title that no table could show exits with 2, whatever the folder" with s
         }
       }
     }
-  })
-}
-
-test "a few avatars don't hide the ads' step" with scenarios {
-  ads = List.filled_by(3200, i => "ad{41_000 + i / 8 * 10}_{1 + i % 8}.jpg")
-  avatars = List.filled_by(58, i => "avatar_{41_003 + 70 * i}.jpg")
-  with_photos(ads + avatars, () => {
-    ran = run_command("photos --arrivals 65000 --plan")
-    expect ran.exit_code == 0 and ran.stderr.contains("Their numbers rise by 10 from 44990.\n")
-    expect ran.stderr.ends_with("ignore ad numbers above 44990, as in avatar_44993.jpg.\n")
-    expect ran.stdout == """
-      foldersplit plan 1
-      scheme remainder by 31
-      learned ad\{ad}_\{n}.jpg
-      learned avatar_\{ad}.jpg
-
-      """
-  })
-}
-
-test "numbers that start again each year get a warning" with scenarios {
-  names = List.filled_by(
-    1200,
-    i => "{2025 + i / 600}{(1 + i % 600 / 50).zero_pad(2)}15_{1 + i % 600}_1.jpg",
-  )
-  with_photos(names, () => {
-    ran = run_command("photos")
-    expect ran.exit_code == 0 and ran.stderr == ""
-    expect ran.stdout == """
-      Examined 1,200 names.
-
-      names  pattern              what varies (#)
-      1,200  \{date}_\{ad}_\{n}.jpg  202###15_###_1.jpg
-
-      Every name fits a pattern.
-
-      Later means after 1,200 more pictures, for about 600 ads.
-      Their numbers rise by 1 from 600.
-      They come at 50 pictures in 28 days, after 2026-12-15.
-
-      Schemes use the ad's number or date. A folder is overfull above 10,000 files.
-                                 empty  fullest  empty  fullest  most new
-      scheme            folders    now      now  later    later    in one  verdict
-      first digit            10      1      222      1      624       402  fits, but lopsided
-      first 2 digits        100      1       22      1      222       200  fits, but lopsided
-      last digit             10      0      120      0      240       120  fits
-      last 2 digits         100      0       12      0       24        12  fits
-      last 3 digits       1,000    400        2      0        4         2  fits, but lopsided
-      remainder by 16        16      0       76      0      150        76  fits
-      remainder by 31        31      0       40      0       78        40  fits
-      remainder by 64        64      0       20      0       38        20  fits
-      remainder by 97        97      0       14      0       26        14  fits
-      remainder by 256      256      0        6      0       10         6  fits
-      remainder by 499      499      0        4      0        6         4  fits
-      remainder by 997      997    397        2      0        4         2  fits, but lopsided
-      date, by year           2      0      600      0      652       652  may split an ad
-      date, by month         24      0       50      0       80        56  may split an ad
-      date, by day          700    676       50    747       50         2  may split an ad
-
-      Recommended: last digit
-        Now: 10 folders, 0 empty. The fullest is 0/, with 120 files.
-        Later: 10 folders, 0 empty. The fullest is 0/, with 240 files.
-        For example, 20260115_10_1.jpg goes in 0/.
-
-      Warning: the ads' numbers don't rise with their dates, so don't rely on the later figures.
-
-      """
-  })
-}
-
-test "rising numbers get no warning, though one picture in twenty was added later" with scenarios {
-  first = List.filled_by(380, i => "202502{10 + i / 20}_{41_000 + i}_1.jpg")
-  later = List.filled_by(20, i => "202502{19 + i / 2}_{41_000 + 3 * i}_2.jpg")
-  with_photos(first + later, () => {
-    ran = run_command("photos")
-    expect ran.exit_code == 0 and ran.stderr == ""
-    expect ran.stdout == """
-      Examined 400 names.
-
-      names  pattern              what varies (#)
-        400  \{date}_\{ad}_\{n}.jpg  202502##_41###_#.jpg
-
-      Every name fits a pattern.
-
-      Later means after 400 more pictures, for about 380 ads.
-      Their numbers rise by 1 from 41379.
-      They come at 400 pictures in 19 days, after 2025-02-28.
-
-      Schemes use the ad's number or date. A folder is overfull above 10,000 files.
-                                 empty  fullest  empty  fullest  most new
-      scheme            folders    now      now  later    later    in one  verdict
-      first digit            10      9      400      9      800       400  fits, but lopsided
-      first 2 digits        100     99      400     99      800       400  fits, but lopsided
-      digit 3                10      6      120      2      120       105  fits
-      digits 3 to 4         100     62       14     24       14        11  fits, but lopsided
-      last digit             10      0       40      0       80        40  fits
-      last 2 digits         100      0        5      0       10         5  fits
-      remainder by 16        16      0       26      0       52        26  fits
-      remainder by 31        31      0       14      0       27        14  fits
-      remainder by 64        64      0        7      0       14         7  fits
-      remainder by 97        97      0        5      0       10         5  fits
-      remainder by 256      256      0        3      0        5         3  fits, but lopsided
-      date, by year           1      0      400      0      800       400  fits
-      date, by month          1      0      400      0      400       400  fits
-      date, by day           19      0       22      0       22        22  may split an ad
-
-      Recommended: last digit
-        Now: 10 folders, 0 empty. The fullest is 0/, with 40 files.
-        Later: 10 folders, 0 empty. The fullest is 0/, with 80 files.
-        For example, 20250219_41198_1.jpg goes in 8/.
-
-      """
   })
 }

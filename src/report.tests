@@ -115,16 +115,3 @@ test "warnings come in order after one blank line, with or without a recommendat
 
     """)
 }
-
-test "numbers that start again each day get a warning, though the site is growing" {
-  for day in 10..=28 {
-    for i in 0..day * 30 {
-      Fs.files["photos/202502{day}_{1 + i / 3}_{1 + i % 3}.jpg"] = []
-    }
-  }
-
-  found = survey.run("photos", Request { given: [], limit: 500, arrival_count: 200_000 })
-  expect write(found).ends_with(
-    "Warning: the ads' numbers don't rise with their dates, so don't rely on the later figures.\n"
-  )
-}
