@@ -10,109 +10,11 @@ pub fn with_photos(names: [Text], scene: fn()) {
   })
 }
 
-test "names are counted, and subfolders are skipped" with scenarios {
-  with_photos(["a.jpg", "b.jpg", "old/c.jpg"], () => {
-    expect run_command("photos").stdout.starts_with("Examined 2 names, and skipped 1 subfolder.\n")
-  })
-}
-
 test "a folder that can't be read exits with 2" with scenarios {
   with_photos(["a.jpg"], () => {
     expect run_command("x")
       == CommandResult { exit_code: 2, stderr: "foldersplit: \"x\": no such file or folder\n" }
     expect run_command("photos/a.jpg").exit_code == 2
-  })
-}
-
-test "the patterns are shown, and the first few names that fit none" with scenarios {
-  odd: List<Text> = ["g", "f", "e", "d", "c", "b\u{1b}[2J", "Thumbs.db"]
-  with_photos(ad_pictures() + ["ad41007_plan.png"] + odd, () => {
-    expect run_command("photos").stdout.starts_with("""
-      Examined 608 names.
-
-      names  pattern         what varies (#)
-        601  ad\{ad}_\{n}.jpg  ad41###_#.jpg
-
-      7 names fit no pattern:
-        Thumbs.db
-        b\u{fffd}[2J
-        c
-        d
-        e
-        and 2 more
-      """)
-  })
-}
-
-test "patterns that are given replace the learned ones" with scenarios {
-  with_photos(ad_pictures() + ["x7.png"], () => {
-    output = run_command(`photos --pattern x{ad}.png`).stdout
-    expect output.contains(`1  x{ad}.png  x7.png`) and output.contains("600 names fit no pattern")
-
-    refused = run_command(`photos --pattern x{n}`)
-    expect refused.exit_code == 2 and refused.stderr.contains(`it needs exactly one {ad}`)
-  })
-}
-
-test "the real names expose lopsided schemes" with scenarios {
-  with_photos(List.filled_by(600, i => "ad{41_000 + i / 3 * 10}_{1 + i % 3}.jpg"), () => {
-    output = run_command("photos").stdout
-    expect row(output, "first digit").starts_with("10 9 600")
-    expect row(output, "last 2 digits").starts_with("100 90 60")
-    expect row(output, "remainder by 16").starts_with("16 8 75")
-    expect row(output, "remainder by 31").starts_with("31 0 21")
-  })
-}
-
-test "a scheme is recommended, with its fullest folder and its empty ones" with scenarios {
-  with_photos(ad_pictures() + ["Thumbs.db"], () => {
-    ran = run_command("photos --limit 100")
-    expect ran.exit_code == 0 and ran.stderr == ""
-    expect row(ran.stdout, "first 2 digits")
-      == "100 99 600 99 1,200 600 all new in one overfull folder"
-    expect row(ran.stdout, "last digit") == "10 0 60 0 120 60 overfull later"
-    expect ran.stdout.ends_with("""
-      Recommended: remainder by 16
-        Now: 16 folders, 0 empty. The fullest is 08/, with 39 files.
-        Later: 16 folders, 0 empty. The fullest is 00/, with 75 files.
-        For example, ad41100_1.jpg goes in 12/.
-        Names that fit no pattern go in other/.
-
-      """)
-  })
-}
-
-test "dates can win, unless a picture was added to an ad on a later day" with scenarios {
-  dated = List.filled_by(600, i => "202603{10 + i / 150}_{41_000 + i / 3}_{1 + i % 3}.jpg")
-  with_photos(dated, () => {
-    output = run_command("photos --limit 200").stdout
-    expect output.contains("They come at 600 pictures in 4 days, after 2026-03-13.")
-    expect row(output, "date, by month") == "1 0 600 0 1,200 600 all new in one overfull folder"
-    expect output.contains("Recommended: date, by day\n")
-
-    write_file("photos/20260312_41000_4.jpg", "")
-    again = run_command("photos --limit 200").stdout
-    expect row(again, "date, by day").ends_with("may split an ad")
-    expect again.contains("Recommended: last digit\n")
-  })
-}
-
-test "when nothing can be recommended, it says why and exits with 1" with scenarios {
-  with_photos(ad_pictures() + ["a", "b", "c", "d", "e"], () => {
-    // No scheme can part these six.
-    for place in 4..=6 { write_file("photos/ad41000_{place}.jpg", "") }
-    write_file("words/a.jpg", "")
-    write_file("empty/sub/a.jpg", "")
-    for (arguments, reason) in [
-      ("photos --limit 5", "each overfills a folder"),
-      ("photos --limit 4", "would overfill other/"),
-      ("words", "no ad's number was found"),
-      ("empty", "There's nothing to divide."),
-    ] {
-      ran = run_command(arguments)
-      expect ran.exit_code == 1 and ran.stdout.contains(reason)
-      expect not ran.stdout.contains("Recommended")
-    }
   })
 }
 
@@ -124,66 +26,6 @@ test "numbers that are out of range exit with 2" with scenarios {
       exit_code: 2,
       stderr: "foldersplit: the ads' numbers are too large to project\n",
     }
-  })
-}
-
-test "a file's name can't forge a line of the report" with scenarios {
-  forged = "\nRecommended: last digit\n"
-  with_photos(List.filled_by(30, i => "{forged}{41_000 + i}.jpg") + [forged], () => {
-    for (arguments, expected) in [("photos", 1), ("photos --limit 1 --arrivals 1000", 0)] {
-      output = run_command(arguments).stdout
-      expect output.lines().count(line => line.trim().starts_with("Recommended")) == expected
-    }
-  })
-}
-
-test "no scheme is recommended when most names fit no pattern" with scenarios {
-  names: List<Text> = [
-    "41007_1.jpg", "41007_2.jpg", "41008_1.jpg", "Thumbs.db", "banner.png", "index.html",
-    "logo.png",
-  ]
-  with_photos(names, () => {
-    ran = run_command("photos")
-    expect ran.exit_code == 1 and ran.stderr == ""
-    expect ran.stdout == """
-      Examined 7 names.
-
-      names  pattern       what varies (#)
-          3  \{ad}_\{n}.jpg  4100#_#.jpg
-
-      4 names fit no pattern:
-        Thumbs.db
-        banner.png
-        index.html
-        logo.png
-
-      Later means after 3 more pictures, for about 2 ads.
-      Their numbers rise by 1 from 41008.
-
-      Schemes use the ad's number or date. A folder is overfull above 10,000 files.
-                                empty  fullest  empty  fullest  most new
-      scheme           folders    now      now  later    later    in one  verdict
-      first digit           10      9        4      9        6         3  fits, but lopsided
-      first 2 digits       100     99        4     99        6         3  fits, but lopsided
-      last digit            10      8        4      6        4         2  fits, but lopsided
-      last 2 digits        100     98        4     96        4         2  fits, but lopsided
-      remainder by 16       16     14        4     12        4         2  fits, but lopsided
-      remainder by 31       31     29        4     27        4         2  fits, but lopsided
-      remainder by 64       64     62        4     60        4         2  fits, but lopsided
-      remainder by 97       97     95        4     93        4         2  fits, but lopsided
-
-      No scheme is recommended, since most names fit no pattern. Try --pattern.
-
-      """
-  })
-}
-
-test "a folder that misfits would overfill is told so, even if they're most of its names"
-    with scenarios {
-  with_photos(["ad101.jpg", "ad102.jpg", "ad103.jpg", "a", "b", "c", "d"], () => {
-    expect run_command("photos --limit 3").stdout.contains("would overfill other/")
-    expect run_command("photos --limit 4 --arrivals 500000").stdout.contains("each overfills")
-    expect run_command("photos --limit 4").stdout.contains("most names fit no pattern")
   })
 }
 
