@@ -103,3 +103,15 @@ test "a line may have 4,096 bytes and no more, with or without its newline" with
     }
   })
 }
+
+test "a prefix ignores leading zeros, and pads a short number" with scenarios {
+  with_photos([], () => {
+    write_file("plan.txt", "foldersplit plan 1\nscheme digits 3 to 4\nlearned ad\{ad}_\{n}.jpg\n")
+    input = "ad0044120_1.jpg\n\nad7_1.jpg\n12/ad44120_2.jpg\nad44130_1.jpg\n"
+    expect run_command("- --moves plan.txt", input) == CommandResult {
+      exit_code: 2,
+      stdout: "12/\tad0044120_1.jpg\n07/\tad7_1.jpg\n",
+      stderr: "foldersplit: line 4 of the input has a /\n",
+    }
+  })
+}

@@ -151,3 +151,20 @@ test "a title that no table could show exits with 2, whatever the folder" with s
     }
   })
 }
+
+test "one late picture rules out a named date scheme" with scenarios {
+  names = List.filled_by(60, i => "2026-03-{10 + i / 20}_{41_000 + i / 2}_{1 + i % 2}.jpg")
+  with_photos(names + ["2026-03-12_41000_3.jpg"], () => {
+    report = report_of("--limit 25 --scheme 'date, by day'", exit_code: 1)
+    expect report.ends_with("since date, by day may split an ad.\n")
+    expect report == saved_report("named_split")
+  })
+}
+
+test "the last digit is refused for ads that rise by ten" with scenarios {
+  with_photos(List.filled_by(60, i => "ad{41_000 + i / 2 * 10}_{1 + i % 2}.jpg"), () => {
+    report = report_of("--limit 100 --scheme 'last digit'", exit_code: 1)
+    expect report.ends_with("would send all new pictures into one overfull folder.\n")
+    expect report == saved_report("named_funnel")
+  })
+}

@@ -59,3 +59,12 @@ test "one odd name for the newest ad doesn't spoil the dates' projection" with s
     expect not row(output, "date, by day").contains("overfull")
   })
 }
+
+test "thirty new ads are enough to show that the step has grown" with scenarios {
+  serials = List.filled_by(100, i => 40_900 + i) + List.filled_by(30, i => 41_000 + 10 * i)
+  with_photos(serials.map(serial => "ad{serial}.jpg"), () => {
+    report = report_of("--limit 100")
+    expect report.contains("Their numbers rise by 10 from 41290.")
+    expect report == saved_report("step_grown")
+  })
+}

@@ -85,3 +85,13 @@ test "a folder that misfits would overfill is told so, even if they're most of i
     expect run_command("photos --limit 4").stdout.contains("most names fit no pattern")
   })
 }
+
+test "misfits that would overfill other/ make every scheme overfull" with scenarios {
+  misfits: List<Text> = ["g.tmp", "h.tmp", "i.tmp", "j.tmp", "k.tmp", "l.tmp"]
+  with_photos(List.filled_by(4, i => "{41_000 + i}_1.jpg") + misfits, () => {
+    report = report_of("--limit 5", exit_code: 1)
+    expect row(report, "last digit").ends_with("overfull now")
+    expect report.contains("since the names that fit no pattern would overfill other/.")
+    expect report == saved_report("other_overfull")
+  })
+}
