@@ -1,7 +1,8 @@
-// Generated sites, and a slow model of NOTES.md's rules that moves their files into folders.
+// Generated sites, and a slow model of the table and the choice that their surveys should give.
 import system { FakeDisk }
 import time
 import unix { FileControl, FileInfo }
+import ./folder_model { File, folder_of, moved }
 import ./plans
 import ./report
 import ./schemes { Scheme }
@@ -35,9 +36,6 @@ data Site {
   has_late_picture: Bool,  // One of the oldest ad's pictures was replaced today.
   new_ads: NewAdCount?,    // The owner passes their pictures as --arrivals.
 }
-
-// A misfit has no number.
-data File { serial: Int?, date: time.Date? }
 
 fn Site.date(self, days_on: Int) -> time.Date? {
   time.Date.from_day_number((try @calendar).last_day + days_on)
@@ -89,37 +87,6 @@ fn Site.survey(self, limit: Int, named: Scheme? = none) -> Survey {
   for at, file in @files() { Fs.files["photos/{@name(file, at)}"] = [] }
   arrival_count = @new_ads.map(ads => ads * @per_ad)
   survey.run("photos", Request { given: [], limit, arrival_count, named })
-}
-
-fn in_levels(label: Str) -> Text {
-  if label.size > 3 { "{label.first_bytes(label.size - 2)}/{label.last_bytes(2)}" } else { label }
-}
-
-// The folder that a scheme's title describes, worked out on the text of the number or the date.
-fn folder_of(scheme: Scheme, file: File) -> Text {
-  serial = file.serial else return "other"
-  match scheme {
-    :prefix(skip, width) => in_levels(serial.zero_pad(skip + width)[skip..skip + width])
-    :suffix(width) => in_levels(serial.zero_pad(width).last_bytes(width))
-    :remainder(divisor) => in_levels((serial % divisor).zero_pad("{divisor - 1}".size))
-    :date(period) => {
-      date = file.date else return "other"
-      if date.year > 2069 { return "other" }
-      width = match period {
-        :year => 4
-        :month => 7
-        :day => 10
-      }
-
-      "{date}".first_bytes(width).replace("-", "/")
-    }
-  }
-}
-
-fn moved(scheme: Scheme, files: [File]) -> Map<Text, Int> {
-  var folders = Map<Text, Int>()
-  for file in files { folders.increment(folder_of(scheme, file)) }
-  folders
 }
 
 fn by_folder(scheme: Scheme, counts: [Int]) -> Map<Text, Int> {

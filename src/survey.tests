@@ -1,5 +1,6 @@
 import system { FakeDisk }
 import unix { FileControl, FileInfo }
+import ./folder_model { File }
 import ./report
 import ./schemes { Scheme }
 
@@ -16,20 +17,9 @@ table Step | size: Int {
   ten      | 10
 }
 
-// The folder that a scheme's title describes, worked out on the number's text.
-fn model_folder(scheme: Scheme, serial: Int) -> Text {
-  match scheme {
-    :prefix(skip, width) => serial.zero_pad(skip + width)[skip..skip + width]
-    :suffix(width) => serial.zero_pad(width).last_bytes(width)
-    :remainder(divisor) => "{serial % divisor}"
-    :date(_) => panic("these names have no dates")
-  }
-}
-
 fn model_fullest(scheme: Scheme, serials: [Int]) -> Int {
-  var folders = Map<Text, Int>()
-  for serial in serials { folders.increment(model_folder(scheme, serial)) }
-  folders.values().max() else 0
+  files = serials.map(serial => File { serial, date: none })
+  folder_model.moved(scheme, files).values().max() else 0
 }
 
 test "the survey foresees what happens when the site really doubles" (
