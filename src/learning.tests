@@ -2,6 +2,7 @@ import time
 import xxh
 import ./drawn { Part }
 import ./learning/masks { varying_positions }
+import ./styles { ShortStyle, word }
 
 // The names of three pictures for each of 600 ads, which are numbered from 41,000.
 fn pictures(name: fn(Int, Int) -> Text) -> List<Text> {
@@ -18,11 +19,6 @@ fn day_of(ad: Int) -> Text { "{time.Date.from_day_number(ad / 2)}" }
 
 fn clock(seconds: Int) -> Text {
   [seconds / 3600, seconds / 60 % 60, seconds % 60].map(part => part.zero_pad(2)).join("")
-}
-
-// A different word for each number.
-fn word(number: Int) -> Text {
-  "{number}".bytes.map(digit => "{Char(digit - '0' + 'a')}").join("")
 }
 
 test "the ad's number is told from the other numbers" {
@@ -260,43 +256,12 @@ test "titled names with as many numbers can have the ad's in different places" {
   expect are_read_among(thumbnails(), names)
 }
 
-// A number in a name that isn't the ad's.
-type Extra = place_in_ad | category | model | year | width | camera
-
-fn Extra.text(self, ad: Int, picture: Int) -> Text {
-  number = match self {
-    :place_in_ad => 1 + picture % 3
-    :category => 100 + ad % 9
-    :model => ad * ad % 997
-    :year => 1990 + ad % 37
-    :width => 150
-    :camera => 4500 + picture
-  }
-
-  "{number}"
-}
-
-type Extras = List<Extra> where it.size <= 3
 type FirstAd = Int where 40_000 <= it <= 2_000_000
-type NameCount = Int where 20 <= it <= 120
-type PerAd = Int where 1 <= it <= 40
-
-// One way that a site names some of its pictures.
-data Style { has_title: Bool, before: Extras, after: Extras, names: NameCount, per_ad: PerAd }
-
-fn Style.pictures(self, first_ad: Int, ending: Str) -> List<(Text, Int)> {
-  List.filled_by(@names, picture => {
-    ad = first_ad + picture / @per_ad * 2
-    before = @before.map(extra => "{extra.text(ad, picture)}-").join("")
-    after = @after.map(extra => "_{extra.text(ad, picture)}").join("")
-    ("{if @has_title { word(picture) } else { "" }}-{before}{ad}{after}{ending}", ad)
-  })
-}
 
 test "every picture is read with its own ad, whatever short numbers are around the ad's" (
   first_ad: FirstAd,
-  first: Style,
-  second: Style,
+  first: ShortStyle,
+  second: ShortStyle,
 ) {
   usual = List.filled_by(300, i => ("ad{first_ad + i}_1.jpg", first_ad + i))
   all = usual + first.pictures(first_ad, ".png") + second.pictures(first_ad, ".gif")
@@ -306,8 +271,8 @@ test "every picture is read with its own ad, whatever short numbers are around t
 
 test "no picture is read with another ad, even if its name looks like another style's" (
   first_ad: FirstAd,
-  first: Style,
-  second: Style,
+  first: ShortStyle,
+  second: ShortStyle,
   has_date: Bool,
 ) {
   front = if has_date { "20250101" } else { "" }

@@ -2,42 +2,10 @@
 import system { FakeDisk }
 import unix { FileControl, FileInfo }
 import ./drawn
+import ./styles { RivalStyle }
 import ./survey { Request }
 
 with Fs, Disk, FileInfo, FileControl = FakeDisk.new()
-
-// A number in a name that isn't the ad's.
-type Extra = stamp | short_date | date | model | place_in_ad | constant | crossing | huge | hash
-
-fn Extra.text(self, picture: Int) -> Text {
-  match self {
-    :stamp => "{1_712_300_001 + 41 * picture}"
-    :short_date => "{250_501 + picture % 28}"
-    :date => "{20_250_501 + picture % 28}"
-    :model => "{300 + picture}"
-    :place_in_ad => "{1 + picture % 3}"
-    :constant => 20_000.zero_pad(5 + picture % 2)
-    :crossing => "{9994 + picture}"  // It's long in just half of 12 names.
-    :huge => "{100 + picture}000000000000000000"
-    :hash => "ab{12_345 + picture}c0"
-  }
-}
-
-type Extras = List<Extra> where it.size <= 2
-type FirstAd = Int where 10_000 <= it <= 2_000_000
-type NameCount = Int where 10 <= it <= 14
-
-data Style { before: Extras, after: Extras, first_ad: FirstAd, name_count: NameCount }
-
-fn Style.ad(self, picture: Int) -> Int { @first_ad + picture / 2 }
-
-fn Style.names(self, ending: Str) -> List<Text> {
-  List.filled_by(@name_count, picture => {
-    before = @before.map(extra => "{extra.text(picture)}_").join("")
-    after = @after.map(extra => "_{extra.text(picture)}").join("")
-    "{before}{@ad(picture)}{after}{ending}"
-  })
-}
 
 fn survey_of(names: [Text], given: List<Pattern> = []) -> Survey {
   for name in names { Fs.files["photos/{name}"] = [] }
@@ -48,7 +16,7 @@ fn guess_warnings(found: Survey) -> List<Text> {
   write(found).lines().filter(line => line.contains(" is a guess")).map(line => "{line}")
 }
 
-test "no picture is read with the wrong ad unless the report doubts a pattern" (style: Style) {
+test "no picture is read with the wrong ad unless the report doubts a pattern" (style: RivalStyle) {
   // An ad's number isn't long after a hash, so it's no rival.
   if style.before.has(:hash) { return }
   names = style.names(".jpg")
@@ -78,8 +46,8 @@ fn model_warning(pattern: Pattern, names: [Text]) -> Text? {
 }
 
 test "each learned pattern with a rival gets one warning, and no given one does" (
-  first: Style,
-  second: Style,
+  first: RivalStyle,
+  second: RivalStyle,
 ) {
   names = first.names(".jpg") + second.names(".png")
   found = survey_of(names)
