@@ -1,4 +1,5 @@
-# Makes crowded folders and measures the program's memory, for giant.py and dividing.py.
+# Makes crowded folders and measures the program's memory, for the other scripts.
+import hashlib
 import os
 import re
 import subprocess
@@ -20,10 +21,16 @@ def plain(index):
     return f"ad{serial(index)}_{index % 3 + 1}.jpg"
 
 
-def fill(style, indexes):
+def digest(index):
+    return hashlib.md5(str(index).encode()).hexdigest()[:12]
+
+
+def fill(folder, names):
+    """Adds empty files with these names, and makes the folder if it's missing."""
+    os.makedirs(folder, exist_ok=True)
     # Links are much quicker to make than files, but a file can only have so many.
-    for count, index in enumerate(indexes):
-        path = f"{style.__name__}/{style(index)}"
+    for count, name in enumerate(names):
+        path = f"{folder}/{name}"
         if count % 30_000 == 0:
             source = path
             open(source, "w").close()

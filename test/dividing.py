@@ -41,11 +41,10 @@ def make_plan():
     return subprocess.run(command, shell=True, check=True, capture_output=True, text=True).stderr
 
 
-os.mkdir("plain")
-fill(plain, range(SIZE // 8))
+fill("plain", map(plain, range(SIZE // 8)))
 make_plan()
 small = follow_each_way(SIZE // 8)
-fill(plain, range(SIZE // 8, SIZE))
+fill("plain", map(plain, range(SIZE // 8, SIZE)))
 report = make_plan()
 for before, after in zip(small, follow_each_way(SIZE)):
     assert after - before < MAX_GROWTH_KB, "memory grew with the number of files"

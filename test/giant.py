@@ -4,7 +4,6 @@
 # argument, or 600,000 names. Memory is measured by GNU time.
 import collections
 import datetime
-import hashlib
 import os
 import re
 import shutil
@@ -12,7 +11,7 @@ import sys
 import threading
 import time
 
-from crowds import MAX_GROWTH_KB, fill, measure, number, plain, serial
+from crowds import MAX_GROWTH_KB, digest, fill, measure, number, plain, serial
 from xxh import xxh64
 
 SIZE = int(sys.argv[1]) if len(sys.argv) > 1 else 600_000
@@ -21,10 +20,6 @@ LIMIT = 10_000
 
 def word(index):
     return f"{index:07}".translate(str.maketrans("0123456789", "ghijklmnop"))
-
-
-def digest(index):
-    return hashlib.md5(str(index).encode()).hexdigest()[:12]
 
 
 def dated(index):
@@ -42,12 +37,11 @@ def mostly_misfits(index):
     return f"{digest(index)}_{serial(index)}.jpg" if index % 3 == 1 else f"{word(index)}.tmp"
 
 
-def survey(style, *options):
+def survey(folder, *options, exit_code=0):
     began = time.monotonic()
-    exit_code = 1 if style is mostly_misfits else 0
-    report, memory = measure(os.environ["PROGRAM"], style.__name__, *options, exit_code=exit_code)
+    report, memory = measure(os.environ["PROGRAM"], folder, *options, exit_code=exit_code)
     took = time.monotonic() - began
-    print(f"{style.__name__}: {report.splitlines()[0]} {took:.1f} s, {memory} kB")
+    print(f"{folder}: {report.splitlines()[0]} {took:.1f} s, {memory} kB")
     return report, memory
 
 
@@ -84,16 +78,15 @@ def eighth_with_full_sample_of_ads(style):
     return {index for index in range(SIZE) if xxh64(style(index).encode()) < 2**64 * share(index)}
 
 
-def check_memory(style, choose_eighth):
+def check_memory(folder, style, choose_eighth, exit_code=0):
     # The small folder has the large one's range of numbers and dates. With as many arrivals, both
     # surveys try the same schemes, and differ only in the number of files.
     eighth = choose_eighth(style)
     options = ["--arrivals", str(SIZE), "--limit", str(SIZE)]
-    os.mkdir(style.__name__)
-    fill(style, eighth)
-    small_report, small = survey(style, *options)
-    fill(style, (index for index in range(SIZE) if index not in eighth))
-    large_report, large = survey(style, *options)
+    fill(folder, map(style, eighth))
+    small_report, small = survey(folder, *options, exit_code=exit_code)
+    fill(folder, (style(index) for index in range(SIZE) if index not in eighth))
+    large_report, large = survey(folder, *options, exit_code=exit_code)
 
     assert number(large_report, r"Examined ([\d,]+)") == SIZE
     assert schemes_in(small_report) == schemes_in(large_report) != [], "the schemes differ"
@@ -103,19 +96,19 @@ def check_memory(style, choose_eighth):
 
 
 # Each folder is removed in turn, since a file system in memory has room for only so many names.
-assert "date, by day" in schemes_in(check_memory(dated, every_eighth))
+assert "date, by day" in schemes_in(check_memory("dated", dated, every_eighth))
 shutil.rmtree("dated")
 
-assert "Every name fits a pattern." in check_memory(hashed, eighth_with_same_sample)
+assert "Every name fits a pattern." in check_memory("hashed", hashed, eighth_with_same_sample)
 shutil.rmtree("hashed")
 
-report = check_memory(mostly_misfits, eighth_with_full_sample_of_ads)
+report = check_memory("mostly_misfits", mostly_misfits, eighth_with_full_sample_of_ads, exit_code=1)
 assert number(report, r"([\d,]+) names fit no pattern") > SIZE * 0.6
 assert "No scheme is recommended, since most names fit no pattern." in report
 shutil.rmtree("mostly_misfits")
 
-check_memory(plain, every_eighth)
-report, _ = survey(plain)
+check_memory("plain", plain, every_eighth)
+report, _ = survey("plain")
 assert number(report, r"Examined ([\d,]+)") == SIZE
 
 # Numbers that rise in tens fill only a prime's remainders evenly.
@@ -128,7 +121,7 @@ assert abs(number(report, r"Later: .* with ([\d,]+) files") / max(later.values()
 assert max(later.values()) <= LIMIT
 
 # A named scheme is recommended though it's overfull, and the tables stay the same.
-named, _ = survey(plain, "--scheme", "last 2 digits")
+named, _ = survey("plain", "--scheme", "last 2 digits")
 assert named.split("Recommended: ")[0] == report.split("Recommended: ")[0]
 assert "Recommended: last 2 digits\n" in named and "Its verdict: overfull" in named
 by_digits = collections.Counter(serial(index) % 100 for index in range(SIZE))
@@ -140,7 +133,7 @@ workers = [threading.Thread(target=come_and_go, args=(worker, stop)) for worker 
 for worker in workers:
     worker.start()
 try:
-    report, _ = survey(plain)
+    report, _ = survey("plain")
 finally:
     stop.set()
     for worker in workers:

@@ -1,26 +1,17 @@
 #!/usr/bin/env python3
 # Runs the built program, $PROGRAM, on real folders of up to 90,000 names that have a hash in them.
-import hashlib
 import os
 import re
 import subprocess
+
+from crowds import digest, fill
 
 SIZE = 90_000
 
 
 def survey(folder, form, size=SIZE):
     """Returns the exit code, the report, and how many names fit no pattern."""
-    os.mkdir(folder)
-    for index in range(size):
-        digest = hashlib.md5(str(index).encode()).hexdigest()[:12]
-        name = f"{folder}/" + form.format(hash=digest, ad=1_000_000 + index // 3)
-        # Links are much quicker to make than files, but a file can only have so many.
-        if index % 30_000 == 0:
-            source = name
-            open(source, "w").close()
-        else:
-            os.link(source, name)
-
+    fill(folder, (form.format(hash=digest(i), ad=1_000_000 + i // 3) for i in range(size)))
     ran = subprocess.run([os.environ["PROGRAM"], folder], stdout=subprocess.PIPE, text=True)
     assert ran.stdout.startswith(f"Examined {size:,} names."), ran.stdout
     misfits = re.search(r"([\d,]+) names? fits? no pattern", ran.stdout)

@@ -9,10 +9,6 @@ from crowds import fill
 ADS = [f"ad{ad}_{place}.jpg" for ad in range(100_000, 600_000, 10) for place in range(1, 9)]
 
 
-def ads(index):
-    return ADS[index]
-
-
 def survey_with(avatars):
     for path in avatars:
         open(path, "w").close()
@@ -22,8 +18,7 @@ def survey_with(avatars):
     return report
 
 
-os.mkdir("ads")
-fill(ads, range(len(ADS)))
+fill("ads", ADS)
 report = survey_with([f"ads/avatar_{number}.jpg" for number in range(550_003, 600_000, 13)])
 assert "Their numbers rise by 10 from 599990." in report, report
 
