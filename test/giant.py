@@ -4,6 +4,7 @@
 # argument, or 600,000 names. Memory is measured by GNU time.
 import collections
 import datetime
+import itertools
 import os
 import re
 import shutil
@@ -59,29 +60,21 @@ def come_and_go(worker, stop):
     made[worker] = index // 3
 
 
-def every_eighth(_style):
-    return range(0, SIZE, 8)
-
-
-def eighth_with_same_sample(style):
+def choose_eighth(style, shares):
+    """Returns the indexes of the small folder's names. Each takes the next of `shares` in turn."""
     # Learning from names of many shapes takes up to 1 MB more for one sample than for another, at
     # any size. The program samples the lowest hashes, so these names give the whole folder's sample.
-    return {index for index in range(SIZE) if xxh64(style(index).encode()) < 2**64 // 8}
+    return {
+        index
+        for index, share in zip(range(SIZE), itertools.cycle(shares))
+        if xxh64(style(index).encode()) < 2**64 * share
+    }
 
 
-def eighth_with_full_sample_of_ads(style):
-    # The program keeps at most 32,768 ads' numbers, and an even eighth of the mostly misfits has
-    # only 25,000. This one has 35,000, and still has the lowest hashes, and more misfits than ads.
-    def share(index):
-        return 0.175 if index % 3 == 0 else 0.1
-
-    return {index for index in range(SIZE) if xxh64(style(index).encode()) < 2**64 * share(index)}
-
-
-def check_memory(folder, style, choose_eighth, exit_code=0):
+def check_memory(folder, style, shares=(1 / 8,), exit_code=0):
     # The small folder has the large one's range of numbers and dates. With as many arrivals, both
     # surveys try the same schemes, and differ only in the number of files.
-    eighth = choose_eighth(style)
+    eighth = choose_eighth(style, shares)
     options = ["--arrivals", str(SIZE), "--limit", str(SIZE)]
     fill(folder, map(style, eighth))
     small_report, small = survey(folder, *options, exit_code=exit_code)
@@ -96,18 +89,20 @@ def check_memory(folder, style, choose_eighth, exit_code=0):
 
 
 # Each folder is removed in turn, since a file system in memory has room for only so many names.
-assert "date, by day" in schemes_in(check_memory("dated", dated, every_eighth))
+assert "date, by day" in schemes_in(check_memory("dated", dated))
 shutil.rmtree("dated")
 
-assert "Every name fits a pattern." in check_memory("hashed", hashed, eighth_with_same_sample)
+assert "Every name fits a pattern." in check_memory("hashed", hashed)
 shutil.rmtree("hashed")
 
-report = check_memory("mostly_misfits", mostly_misfits, eighth_with_full_sample_of_ads, exit_code=1)
+# The program keeps at most 32,768 ads' numbers, and an even eighth of this style has only 25,000.
+# These shares give 35,000, and still more misfits than ads.
+report = check_memory("mostly_misfits", mostly_misfits, shares=(0.175, 0.1, 0.1), exit_code=1)
 assert number(report, r"([\d,]+) names fit no pattern") > SIZE * 0.6
 assert "No scheme is recommended, since most names fit no pattern." in report
 shutil.rmtree("mostly_misfits")
 
-check_memory("plain", plain, every_eighth)
+check_memory("plain", plain)
 report, _ = survey("plain")
 assert number(report, r"Examined ([\d,]+)") == SIZE
 
