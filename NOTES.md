@@ -53,31 +53,34 @@ These are the ones that neither SPEC.md nor README.md gives.
 ### Which names fit
 - A name fits a pattern if it matches as far as the ad's number, whatever follows, unless that needs
   over 63 bits or one of README.md's rules refuses it. A misfit has no ad, so rule 3 doesn't keep it
-  with any other name. The report shows the five misfits that sort first.
-- Numbers are decimal, and go by their value, so leading zeros never count, and one of over 63 bits
-  is long. The same number is the same ad in every pattern.
-- Dates are those written in the names, since the site couldn't work out a file's time from its name.
+  with any other name. The report shows the five misfits that sort first, and says that no ad's
+  number was found only if no name fits.
+- Numbers are decimal, and go by their value, so `007` and `7` are the same ad in every pattern, and
+  don't make a rival vary. A number of over 63 bits is long.
+- Dates are those written in the names, since the site couldn't work out a file's time from its
+  name.
 - What varies is shown for the names that fit all of a pattern, and ignores exceptions of up to 1%.
 
 ### Projecting
 - New ads take every number after the newest, in the site's usual step, or in a multiple of it that
   the newest 25 ads all keep to. They have today's average number of pictures, and come at the pace
-  of the last 28 days. No file is projected to be deleted, and no new name to be a misfit.
-- The last day is the latest among the newest 25 ads, leaving out a few that are over a week ahead of
-  the rest. If half of those ads have no date, new ones are projected to have none.
-- Numbers far above the rest are strays, and not the newest, if they're in under 5% of the names that
-  fit a pattern. With no projection, there's no warning about strays.
+  of the last 28 days. All of a new ad's pictures have one date. No file is projected to be deleted,
+  and no new name to be a misfit.
+- The last day is the latest among the newest 25 ads, leaving out a few that are over a week ahead
+  of the rest. If half of those ads have no date, new ones are projected to have none.
+- Numbers far above the rest are strays, and not the newest, if they're in under 5% of the names
+  that fit a pattern. With no projection, there's no warning about strays.
+- Warnings end the report, with or without a recommendation.
 
 ### Choosing a scheme
-- Names that fit no pattern go in other/, as do, under a date scheme, those with no date from 1970
-  to 2069. The limit applies to other/ too, and counts files but not subfolders.
+- The limit applies to other/ too, and counts files but not subfolders.
 - A scheme by digits or remainder pads a short number with zeros in front. With over 1,000 folders
-  it has two levels, as in 45/67/. It isn't tried if it has over 100 folders, and more than there
-  are names or arrivals.
-- A date scheme needs folders only from the first date to the last. It "may split an ad" unless each
-  folder's ad numbers are all above the earlier folders'.
-- A scheme is lopsided if its fullest folder will have over 1.5 times the average. Of those that fit,
-  the best isn't lopsided, then spreads new pictures over several folders, then has the fewest
+  it has two levels, as in 45/67/.
+- A date scheme needs folders only from the first date to the last, and takes one outside 1970 to
+  2069 for none. It "may split an ad" unless each folder's ad numbers are all above the earlier
+  folders'.
+- A scheme is lopsided if its fullest folder will have over 1.5 times the average. Of those that
+  fit, the best isn't lopsided, then spreads new pictures over several folders, then has the fewest
   folders, then isn't a prefix, and then has the smallest fullest folder.
 - `--scheme` takes an exact title, in case and spacing, and if it's repeated, only the last is
   checked. That scheme may overfill other/ too. A refusal gives the first of README.md's reasons
@@ -93,5 +96,6 @@ These are the ones that neither SPEC.md nor README.md gives.
 - If the folder can't be read to its end, `--moves` exits with 2, after the lines so far.
 - On standard input, only a newline ends a name, so a carriage return is part of it. Empty lines
   count toward a line's number. Each answer is written before more input is awaited.
-- For `--check`, a subfolder that's replaced by a file or a link meanwhile has vanished. A name
-  that's moved meanwhile may be counted twice, or not at all.
+- `--check` prints no result unless it has read the whole tree. A subfolder that's replaced by a
+  file or a link meanwhile has vanished. A name that's moved meanwhile may be counted twice, or not
+  at all.

@@ -14,10 +14,13 @@ os.mkdir("bin")
 os.symlink(os.environ["PROGRAM"], "bin/foldersplit")
 os.environ["PATH"] = os.path.abspath("bin") + ":" + os.environ["PATH"]
 
+SET_UP = "mkdir photos && touch photos/ad{41000..41199}0_{1..3}.jpg photos/Thumbs.db"
+SURVEY = "foldersplit photos --limit 100"
 PLAN = "foldersplit photos --limit 100 --plan > plan.txt"
 ANSWER = r"printf '%s\n' ad411000_1.jpg Thumbs.db | foldersplit - --moves plan.txt"
 ROUND = "foldersplit photos --moves plan.txt > moves.txt && python3 move.py photos moves.txt"
 CHECK = "foldersplit photos --check plan.txt"
+LATECOMERS = "touch photos/ad411010_4.jpg photos/07/ad411000_4.jpg"
 
 
 def run(command, exit_code=0):
@@ -53,14 +56,18 @@ def start_again(scheme, pattern):
 
 
 # The commands and their output are those that README.md shows.
-assert all(map(is_in_readme, [PLAN, ANSWER, ROUND, CHECK]))
-run("mkdir photos && touch photos/ad{41000..41199}0_{1..3}.jpg photos/Thumbs.db")
+assert all(map(is_in_readme, [SET_UP, SURVEY, PLAN, ANSWER, ROUND, CHECK, LATECOMERS]))
+run(SET_UP)
+report = run(SURVEY).stdout.splitlines()
+excerpt = re.search(r"includes these lines:\n\n(.*?)\n\n\S", readme.TEXT, re.DOTALL)[1]
+assert all(line.removeprefix("    ") in report for line in excerpt.splitlines())
 run(PLAN)
 assert is_in_readme(pathlib.Path("plan.txt").read_text())
 assert is_in_readme(run(ANSWER).stdout)
 run(ROUND)
 assert run(CHECK).stdout == "Checked 601 names.\nEvery name is in place.\n"
-add(b"07/ad411000_4.jpg", b"ad411010_4.jpg")
+assert is_in_readme(run(CHECK).stdout)
+run(LATECOMERS)
 assert is_in_readme(run(CHECK, 1).stdout)
 run(ROUND)
 assert run(CHECK, 1).stdout.endswith("out of place:\n  07/ad411000_4.jpg belongs in 02/\n")
